@@ -1,0 +1,20 @@
+# Notes
+
+## Open questions
+- **Is the rope measured to the seat, or to the rider?** The spec gives no rider's height, so the rope
+  is taken to reach the standing rider's center of mass, and a crouch makes it longer.
+- **What is the friction?** It's taken to be a drag in proportion to speed, given per second.
+- **What is one region?** It's taken to be one tongue: all the growing pixels at which the swing makes
+  the same number of passes per crouch. Some shapes pinch a tongue into islands, and a thin tongue
+  can break into specks. Those count as one region, with one reported crouch.
+- **How close is too close to call?** It's taken to mean that the boundary runs through the pixel,
+  or that rounding could change the answer. So a reported crouch is a little deeper than the
+  exact tip of its tongue, and a finer map brings it nearer.
+
+## Rules that must always hold
+1. With no crouching, the swing is never shown gaining height.
+2. A pixel is only painted as growing if a swing pumped at that tempo and depth really would grow,
+   and only as not growing if it wouldn't.
+3. A pixel that's too close to the boundary to call has a color that no other pixel has.
+4. Each reported crouch is an actual pixel of its region, and none in that region is shallower.
+5. Every region in the picture is reported, once.
