@@ -1,0 +1,100 @@
+import ./reference
+import ./shape as shapes
+
+const square = "0 1\n1 1\n1 0\n2 0\n2 1"
+const lopsided = "0 0\n3 1\n4 1\n5 0\n7 0"
+
+// Spreads a generated byte over a range, in equal ratios.
+fn between(low: F64, high: F64, byte: u8) -> F64 {
+  (low * (high / low).pow(F64(byte) / 255.0)).clamp(low, high)
+}
+
+test "a square crouch matches Meissner's exact formula, within the allowed error" (
+  rope: u8,
+  tempo: u8,
+  depth: u8,
+) {
+  short = between(0.1, 100.0, rope)
+  crouch = short * F64(depth) / 255.0
+  rate = between(0.1, 1000.0, tempo)
+  cycle = Swing { rope: short, friction: 0.0 }.follow(shapes.parse(square), rate, crouch)
+
+  long = short + crouch
+  up = (9.80665 / short).sqrt() * 30.0 / rate
+  down = (9.80665 / long).sqrt() * 30.0 / rate
+  ratio = (long / short).pow(1.5)
+  exact = 2.0 * up.cos() * down.cos() - (ratio + 1.0 / ratio) * up.sin() * down.sin()
+  expect (cycle.trace - exact).abs() < cycle.error / 100.0
+}
+
+test "any crouch matches the plain swing" (
+  moves: List<(u8, u8)>,
+  rope: u8,
+  friction: u8,
+  tempo: u8,
+  depth: u8,
+) {
+  swing = Swing { rope: between(0.1, 100.0, rope), friction: between(0.001, 10.0, friction) }
+  shape = reference.shape_of(moves)
+  rate = swing.passes_per_minute() * between(0.1, 5.0, tempo)
+  crouch = swing.rope * F64(depth) / 255.0
+  expected = reference.trace(swing, shape, rate, crouch)
+  expect swing.follow(shape, rate, crouch).trace.is_near(expected, 1e-5 * (1.0 + expected.abs()))
+}
+
+test "points added along a move change the result by far less than the allowed error" (
+  friction: u8,
+  tempo: u8,
+  depth: u8,
+) {
+  swing = Swing { rope: 2.0, friction: between(0.0001, 10.0, friction) }
+  rate = between(1.0, 1000.0, tempo)
+  crouch = 2.0 * F64(depth) / 255.0
+  plain = swing.follow(shapes.parse("0 0\n3 6\n9 0"), rate, crouch)
+  split = swing.follow(shapes.parse("0 0\n1 2\n3 6\n4 5\n7 2\n9 0"), rate, crouch)
+  expect (plain.trace - split.trace).abs() < plain.error / 100.0
+}
+
+test "the calculation itself finds no growth without crouching" (
+  rope: u8,
+  friction: u8,
+  tempo: u8,
+) {
+  swing = Swing { rope: between(0.1, 100.0, rope), friction: each(0.0, F64(friction) / 255.0) }
+  rate = each(between(0.1, 1000.0, tempo), swing.passes_per_minute() / F64(1 + Int(tempo) % 9))
+  expect swing.follow(shapes.parse(lopsided), rate, 0.0).verdict() is not :grows(_)
+  expect swing.follow(shapes.parse("0 1\n1 1"), rate, 0.1).verdict() is not :grows(_)
+}
+
+test "exact resonance with no friction and no crouch is too close to call" {
+  swing = Swing { rope: 2.5, friction: 0.0 }
+  rate = swing.passes_per_minute() / each(1.0, 2.0, 3.0)
+  expect swing.follow(shapes.parse(square), rate, 0.0).verdict() == :too_close
+}
+
+test "a long ride shows the gain and the passes per crouch that were predicted" {
+  swing = Swing { rope: 2.5, friction: 0.02 }
+  shape = shapes.parse(lopsided)
+  var tongues = Set<Int>()
+  for step in 16..90 {
+    tempo = F64(step) * F64(step) / 240.0 + 7.0
+    (gain, passes) = reference.long_ride(swing, shape, tempo, 0.9)
+    match swing.follow(shape, tempo, 0.9).verdict() {
+      :grows(growth) => {
+        expect growth.gain.is_near(gain, 1e-3) and gain > 1.0
+        expect passes.is_near(F64(growth.tongue), 0.02)
+        tongues.add(growth.tongue)
+      }
+      :no_growth => expect gain < 1.0
+      :too_close => panic("none of these is on a boundary")
+    }
+  }
+
+  expect tongues == Set.of([1, 2, 3, 4])
+}
+
+test "numbers that overflowed are too close to call" {
+  trace = each(F64.nan(), F64.infinity())
+  cycle = Cycle { trace, determinant: 1.0, crossings: 1, error: each(F64.nan(), F64.infinity()) }
+  expect cycle.verdict() == :too_close
+}
