@@ -1,0 +1,76 @@
+// The stability chart: a verdict for each pixel.
+import parallel
+import ./grid { Grid, meters, per_minute }
+import ./shape { Shape }
+import ./swing { Swing, Verdict }
+
+pub type Chart { pub readonly grid: Grid, pub readonly rows: List<List<Verdict>> }
+  claim @rows.size == @grid.height
+  claim every row in @rows { row.size == @grid.width }
+
+spec fn on_same_side(a: Verdict, b: Verdict) -> Bool {
+  (a is :no_growth and b is :no_growth)
+    or (a is :grows(x) and b is :grows(y) and x.tongue == y.tongue)
+}
+
+// A pixel keeps the verdict at its center, unless a boundary lies between that and a corner.
+fn call_pixel(center: Verdict, corners: [Verdict; 4]) -> Verdict {
+  claim if every corner in corners { on_same_side(center, corner) } {
+    identical(result, center)
+  } else {
+    result is :too_close
+  }
+
+  is_clear = match center {
+    :no_growth => corners.all(corner => corner is :no_growth)
+    :grows(growth) => corners.all(corner => corner is :grows(g) and g.tongue == growth.tongue)
+    :too_close => false
+  }
+
+  if is_clear { center } else { :too_close }
+}
+
+fn corner_row(swing: Swing, shape: Shape, grid: Grid, edge: Int) -> List<Verdict> {
+  depth = grid.edge_depth(edge)
+  List.filled_by(grid.width + 1, at => swing.follow(shape, grid.edge_tempo(at), depth).verdict())
+}
+
+fn pixel_row(
+  swing: Swing,
+  shape: Shape,
+  grid: Grid,
+  row: Int,
+  corners: [List<Verdict>],
+) -> List<Verdict> {
+  claim result.size == grid.width
+  claim if grid.depth(row) == 0 or shape.is_still() {
+    every pixel in result { pixel is :no_growth }
+  }
+
+  // A rider who doesn't move does no work. That's certain even at a resonance with no friction,
+  // which the calculation could only find too close to call.
+  depth = grid.depth(row)
+  if depth == 0 or shape.is_still() { return List.filled(grid.width, Verdict.no_growth) }
+
+  below = corners[row]
+  above = corners[row + 1]
+  List.filled_by(grid.width, column => {
+    center = swing.follow(shape, per_minute(grid.tempo(column)), meters(depth)).verdict()
+    call_pixel(center, [below[column], below[column + 1], above[column], above[column + 1]])
+  })
+}
+
+pub fn calculate(swing: Swing, shape: Shape, grid: Grid) -> Chart {
+  claim result.grid == grid
+
+  // With no crouching, the swing is never shown gaining height.
+  claim every row in 0..grid.height {
+    if grid.depth(row) == 0 or shape.is_still() {
+      every pixel in result.rows[row] { pixel is :no_growth }
+    }
+  }
+
+  corners = parallel.filled_by(grid.height + 1, edge => corner_row(swing, shape, grid, edge))
+  rows = parallel.filled_by(grid.height, row => pixel_row(swing, shape, grid, row, corners))
+  Chart { grid, rows }
+}

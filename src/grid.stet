@@ -1,0 +1,52 @@
+// The tempo and the depth that each pixel stands for. They're exact decimals, so the numbers in a
+// report are the very ones that were calculated with.
+
+// Crouches per minute.
+pub type Tempo = Decimal(3) where 0.1 <= it <= 1000, "has to be from 0.1 to 1000 crouches a minute"
+
+// Meters.
+pub type Depth = Decimal(6) where 0 <= it <= 100, "has to be from 0 to 100 meters"
+
+pub type Side = Int where 2 <= it <= 4000, "has to be from 2 to 4000 pixels"
+
+// Columns run from the slowest tempo to the fastest, and rows from no crouch to the deepest.
+pub data Grid { slowest: Tempo, fastest: Tempo, deepest: Depth, width: Side, height: Side }
+  where slowest < fastest and deepest > 0
+
+pub fn Grid.tempo(self, column: Int) -> Tempo {
+  require 0 <= column < @width
+  claim @slowest <= result <= @fastest
+
+  Tempo.units(@slowest.units + (@fastest.units - @slowest.units) * column / (@width - 1))
+}
+
+pub fn Grid.depth(self, row: Int) -> Depth {
+  require 0 <= row < @height
+  claim if row == 0 { result == 0 }
+  claim result <= @deepest
+
+  Depth.units(@deepest.units * row / (@height - 1))
+}
+
+pub proof fn later_rows_are_no_shallower(grid: Grid, row: Int, later: Int) {
+  require 0 <= row <= later < grid.height
+  claim grid.depth(row) <= grid.depth(later)
+}
+
+pub fn per_minute(tempo: Tempo) -> F64 { F64(tempo.units) / 1e3 }
+
+pub fn meters(depth: Depth) -> F64 { F64(depth.units) / 1e6 }
+
+// A pixel reaches halfway to its neighbors. Edge n is the one before pixel n, and the outermost
+// edges stay at the ends of the range.
+pub fn Grid.edge_tempo(self, edge: Int) -> F64 {
+  require 0 <= edge <= @width
+
+  (per_minute(@tempo(max(edge - 1, 0))) + per_minute(@tempo(min(edge, @width - 1)))) / 2.0
+}
+
+pub fn Grid.edge_depth(self, edge: Int) -> F64 {
+  require 0 <= edge <= @height
+
+  (meters(@depth(max(edge - 1, 0))) + meters(@depth(min(edge, @height - 1)))) / 2.0
+}
