@@ -33,6 +33,9 @@ pub proof fn later_rows_are_no_shallower(grid: Grid, row: Int, later: Int) {
   claim grid.depth(row) <= grid.depth(later)
 }
 
+// A picture has its deepest row at the top.
+pub fn Grid.from_top(self, row: Int) -> Int { @height - 1 - row }
+
 pub fn per_minute(tempo: Tempo) -> F64 { F64(tempo.units) / 1e3 }
 
 pub fn meters(depth: Depth) -> F64 { F64(depth.units) / 1e6 }
