@@ -3,8 +3,10 @@ import io
 import system
 import ./chart
 import ./grid { Depth, Grid, Side, Tempo }
+import ./ppm
 import ./report
 import ./shape { Shape }
+import ./svg
 import ./swing { Friction, Rope, Swing }
 import ./tongues
 
@@ -14,6 +16,8 @@ data Options {
   shape: cli.FileOrDash,
   rope: Rope,          // from the pivot to the standing rider's center of mass
   friction: Friction,  // the share of its speed that drag takes per second, such as 0.02
+  svg: cli.File?,      // save the map as a labeled poster
+  ppm: cli.File?,      // save the bare map, with one pixel for each calculation
   slowest: Tempo?,     // in crouches a minute (default: just past the fourth tongue)
   fastest: Tempo?,     // in crouches a minute (default: just past the first tongue)
   deepest: Depth?,     // the deepest crouch to try (default: a fifth of the rope)
@@ -25,6 +29,8 @@ Options is cli.Cli {
   shape as "SHAPE",
   rope as "--rope METERS",
   friction as "--friction RATE",
+  svg as "--svg FILE",
+  ppm as "--ppm FILE",
   slowest as "--slowest TEMPO",
   fastest as "--fastest TEMPO",
   deepest as "--deepest METERS",
@@ -66,12 +72,33 @@ fn read_shape(file: cli.FileOrDash) -> Shape {
   shape.parse(bytes.utf8_lossy()) catch e { fail Failure.bad_input("{file.text()}: {e}") }
 }
 
+fn check_output(output: cli.File?, shape: cli.FileOrDash) {
+  if output is some(file) and shape.path() is some(input) {
+    is_input = io.is_same_file(file.path(), input) catch e { fail Failure.write_failed("{e}") }
+    if is_input {
+      fail Failure.bad_input("{file.text()} is the shape, and won't be overwritten")
+    }
+  }
+}
+
+fn save(file: cli.File, picture: [u8]) {
+  io.save_or_print(file.path(), add => add(picture)) catch e { fail Failure.write_failed("{e}") }
+}
+
 fn run(options: Options) {
   swing = Swing { rope: options.rope, friction: options.friction }
   grid = choose_grid(options, swing)
   shape = read_shape(options.shape)
+  check_output(options.svg, options.shape)
+  check_output(options.ppm, options.shape)
+  if options.svg is some(a) and options.ppm is some(b) and a.text() == b.text() {
+    fail Failure.bad_input("--svg and --ppm need different files")
+  }
+
   map = chart.calculate(swing, shape, grid)
   crouches = tongues.gentlest(map)
+  if options.svg is some(file) { save(file, svg.poster(swing, map)) }
+  if options.ppm is some(file) { save(file, ppm.encode(map)) }
   io.with_stdout(add => add(report.text(swing, grid, crouches))) catch e {
     fail Failure.write_failed("{e}")
   }

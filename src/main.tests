@@ -1,5 +1,6 @@
 // These tests run the real main on a simulated machine.
-import server/scenarios { CommandResult, run_command }
+import server/scenarios { CommandResult, read_file, read_file_bytes, run_command }
+import ./palette { Color }
 
 const square = "0 0\n0 1\n1 1\n1 0\n2 0\n"
 const small = "--rope 2.5 --friction 0.05 --width 61 --height 21"
@@ -74,5 +75,67 @@ test "bad input is refused, with its reason" with scenarios {
       == refusal("--rope: has to be from 0.1 to 100 meters (see --help)")
     expect run_command("square --rope 2 --friction -0.1")
       == refusal("--friction: has to be from 0 to 10 per second (see --help)")
+  })
+}
+
+// The rows of a PPM that was made with `small`, from the top.
+fn saved_pixels(name: Str) -> List<List<Color>> {
+  bytes = read_file_bytes(name) else panic("nothing was saved")
+  body = bytes.strip_prefix("P6\n61 21\n255\n") else panic("the header is wrong")
+  expect body.size == 61 * 21 * 3
+  body.chunks(61 * 3)
+    .map(row => row.chunks(3).map(c => Color { red: c[0], green: c[1], blue: c[2] }))
+}
+
+test "each reported pixel is the lowest of its tongue's colors in the PPM" with scenarios {
+  with_tool(() => {
+    result = run_command("- {small} --deepest 2 --ppm map.ppm", input: "0 0\n1 1\n1 0")
+    rows = saved_pixels("map.ppm")
+    lines = result.stdout.lines()[5..]
+    expect lines.size >= 3
+    for line in lines {
+      [number, _, _, _, place, ..] = line.words().list() else panic("not a line of the table")
+      [some(x), some(y)] = place.split(',').map(n => n.to_int()) else panic("not a pixel")
+      tongue = number.to_int() else panic("not a tongue")
+      colors = List.filled_by(10, shade => palette.of_tongue(tongue, shade))
+      expect colors.has(rows[y][x])
+      expect rows[y + 1..].all(row => row.all(color => not colors.has(color)))
+    }
+
+    expect rows[0].has(palette.too_close)
+    expect rows[20].all(color => color == palette.no_growth)
+  })
+}
+
+test "a rider who never crouches gets a blank PPM, even with no friction" with scenarios {
+  with_tool(() => {
+    _ = run_command("still --rope 2.5 --friction 0 --width 61 --height 21 --ppm map.ppm")
+    expect saved_pixels("map.ppm").all(row => row.all(color => color == palette.no_growth))
+  })
+}
+
+test "a picture never replaces the shape, and a failed save is reported" with scenarios {
+  with_tool(() => {
+    expect run_command("square {small} --svg map --ppm map")
+      == refusal("--svg and --ppm need different files")
+    expect run_command("square {small} --svg square")
+      == refusal("square is the shape, and won't be overwritten")
+    expect run_command("square {small} --ppm ./square")
+      == refusal("./square is the shape, and won't be overwritten")
+    expect read_file("square") == square
+    expect run_command("square {small} --ppm nowhere/map") == CommandResult {
+      exit_code: 1,
+      stderr: "pumping: \"nowhere/map\": no such file or folder\n",
+    }
+  })
+}
+
+test "the SVG is saved beside the PPM" with scenarios {
+  with_tool(() => {
+    expect run_command("square {small} --svg map.svg --ppm map.ppm").exit_code == 0
+    expect saved_pixels("map.ppm").size == 21
+    poster = read_file("map.svg") else panic("nothing was saved")
+    expect poster.starts_with("<svg ") and poster.ends_with("</svg>\n")
+    expect poster.contains("Rope 2.5 m, friction 0.05 per second.")
   })
 }

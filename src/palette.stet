@@ -1,0 +1,51 @@
+// The color of each pixel. A tongue has its own hue, which brightens as the gain rises.
+import ./swing { Verdict }
+
+pub data Color { red: u8, green: u8, blue: u8 }
+
+pub const no_growth = Color { red: 16, green: 23, blue: 42 }
+pub const too_close = Color { red: 255, green: 255, blue: 255 }
+
+// The gain per crouch, in percent, at which each shade begins.
+pub const shade_starts = [0, 1, 2, 4, 6, 9, 12, 16, 20, 25]
+
+pub type Shade = Int where 0 <= it < 10
+
+// The dimmest and the brightest color of each tongue. After the last, they repeat.
+const ramps = [
+  (Color { red: 150, green: 44, blue: 52 }, Color { red: 255, green: 208, blue: 84 }),
+  (Color { red: 14, green: 116, blue: 128 }, Color { red: 150, green: 255, blue: 196 }),
+  (Color { red: 142, green: 58, blue: 176 }, Color { red: 255, green: 170, blue: 236 }),
+  (Color { red: 48, green: 104, blue: 216 }, Color { red: 150, green: 220, blue: 255 }),
+  (Color { red: 98, green: 138, blue: 28 }, Color { red: 226, green: 250, blue: 110 }),
+]
+
+fn blend(dim: u8, bright: u8, shade: Shade) -> u8 {
+  u8((Int(dim) * (9 - shade) + Int(bright) * shade) / 9)
+}
+
+pub fn of_tongue(tongue: Int, shade: Shade) -> Color {
+  claim result != no_growth and result != too_close
+
+  (dim, bright) = ramps[(tongue - 1).floor_mod(ramps.size)]
+  Color {
+    red: blend(dim.red, bright.red, shade),
+    green: blend(dim.green, bright.green, shade),
+    blue: blend(dim.blue, bright.blue, shade),
+  }
+}
+
+fn shade_of(gain: F64) -> Shade {
+  shade_starts[1..].count(percent => gain >= 1.0 + F64(percent) / 100.0)
+}
+
+pub fn of_pixel(pixel: Verdict) -> Color {
+  claim (result == too_close) == (pixel is :too_close)
+  claim (result == no_growth) == (pixel is :no_growth)
+
+  match pixel {
+    :no_growth => no_growth
+    :too_close => too_close
+    :grows(growth) => of_tongue(growth.tongue, shade_of(growth.gain))
+  }
+}
