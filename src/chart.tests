@@ -19,11 +19,11 @@ fn sketch(chart: Chart) -> List<Text> {
 test "the main tongue narrows toward two crouches a swing" {
   grid = Grid { slowest: 30, fastest: 42, deepest: 0.5, width: 25, height: 6 }
   expect sketch(calculate(Swing { rope: 2.5, friction: 0.05 }, shapes.parse(square), grid)) == [
-    ".......?11111111111?.....",
-    ".......???11111111??.....",
-    ".........???11111??......",
-    "...........???11??.......",
-    ".............????........",
+    "........?1111111111??....",
+    "........???11111111?.....",
+    "..........???11111??.....",
+    "............???11??......",
+    "..............????.......",
     ".........................",
   ]
 }
@@ -38,8 +38,9 @@ test "every pixel that's called agrees with the plain swing, at its center and i
   for row, pixels in calculate(swing, shape, grid).rows {
     for column, pixel in pixels {
       if row == 0 or pixel is :too_close { continue }
-      for (right, up) in [(0.0, 0.0), (-0.5, -0.5), (-0.5, 0.5), (0.5, -0.5), (0.5, 0.5)] {
-        tempo = (15.0 + 2.0 * (F64(column) + right)).clamp(15.0, 45.0)
+      for (right, up) in [(0, 0.0), (-1, -0.5), (-1, 0.5), (1, -0.5), (1, 0.5)] {
+        neighbor = grid.tempo((column + right).clamp(0, 15))
+        tempo = F64(grid.tempo(column).units + neighbor.units) / 2000.0
         depth = min(0.5 * (F64(row) + up), 1.5)
         limit = 1.0 + (-swing.friction * 60.0 / tempo).exp()
         excess = reference.trace(swing, shape, tempo, depth).abs() - limit

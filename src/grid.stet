@@ -13,11 +13,16 @@ pub type Side = Int where 2 <= it <= 4000, "has to be from 2 to 4000 pixels"
 pub data Grid { slowest: Tempo, fastest: Tempo, deepest: Depth, width: Side, height: Side }
   where slowest < fastest and deepest > 0
 
+// Each column is faster than the last by the same ratio, which leaves room for the slow tongues.
 pub fn Grid.tempo(self, column: Int) -> Tempo {
   require 0 <= column < @width
   claim @slowest <= result <= @fastest
 
-  Tempo.units(@slowest.units + (@fastest.units - @slowest.units) * column / (@width - 1))
+  ratio = F64(@fastest.units) / F64(@slowest.units)
+  exact = F64(@slowest.units) * ratio.pow(F64(column) / F64(@width - 1))
+  units = exact.round().to_int(@slowest.units, @fastest.units)
+    else panic("the power's error is far too small to round past either end")
+  Tempo.units(units)
 }
 
 pub fn Grid.depth(self, row: Int) -> Depth {

@@ -1,8 +1,8 @@
-const sample = Grid { slowest: 10, fastest: 50, deepest: 0.5, width: 5, height: 3 }
+const sample = Grid { slowest: 10, fastest: 160, deepest: 0.5, width: 5, height: 3 }
 
-expect [0, 1, 4].map(column => sample.tempo(column)) == [10, 20, 50]
+expect [0, 1, 4].map(column => sample.tempo(column)) == [10, 20, 160]
 expect [0, 1, 2].map(row => sample.depth(row)) == [0, 0.25, 0.5]
-expect [0, 1, 4, 5].map(edge => sample.edge_tempo(edge)) == [10.0, 15.0, 45.0, 50.0]
+expect [0, 1, 4, 5].map(edge => sample.edge_tempo(edge)) == [10.0, 15.0, 120.0, 160.0]
 expect [0, 1, 2, 3].map(edge => sample.edge_depth(edge)) == [0.0, 0.125, 0.375, 0.5]
 
 test "the outermost pixels are at the ends of the ranges" (grid: Grid) {

@@ -23,7 +23,8 @@ test "the report gives a crouch for each tongue, from a file or from standard in
 
       The gentlest successful crouch in each tongue:
       Tongue  Crouches/min  Depth (m)  Gain per crouch  Pixel (x,y)
-           1        37.500   0.100000           1.889%        55,16
+           1        37.321   0.125000           3.343%        57,15
+           3        12.030   0.450000          11.768%          8,2
 
       """
     expect run_command("square {small} --slowest 10 --fastest 40") == CommandResult { stdout }

@@ -54,13 +54,13 @@ fn y_at(grid: Grid, along: F64) -> F64 {
 
 fn axes(grid: Grid) -> Html {
   var marks = List<Html>()
-  for tick in ticks.between(grid.slowest, grid.fastest) {
+  for tick in ticks.of_tempos(grid.slowest, grid.fastest) {
     x = x_at(grid, tick.along).to_fixed(1)
     marks.push("<path d='M{x} {bottom}v6' stroke='#8794b3'/>")
     marks.push("<text x='{x}' y='{bottom + 22}' text-anchor='middle'>{tick.label}</text>\n")
   }
 
-  for tick in ticks.between(0, grid.deepest) {
+  for tick in ticks.of_depths(grid.deepest) {
     y = y_at(grid, tick.along).to_fixed(1)
     marks.push("<path d='M{left} {y}h-6' stroke='#8794b3'/>")
     marks.push("<text x='{left - 10}' y='{y}' dy='4' text-anchor='end'>{tick.label}</text>\n")
