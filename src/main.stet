@@ -97,7 +97,7 @@ fn run(options: Options) {
 
   map = chart.calculate(swing, shape, grid)
   crouches = tongues.gentlest(map)
-  if options.svg is some(file) { save(file, svg.poster(swing, map)) }
+  if options.svg is some(file) { save(file, svg.poster(swing, shape, map, crouches)) }
   if options.ppm is some(file) { save(file, ppm.encode(map)) }
   io.with_stdout(add => add(report.text(swing, grid, crouches))) catch e {
     fail Failure.write_failed("{e}")

@@ -4,6 +4,9 @@ import ./swing { Swing }
 import ./tongues { Crouch }
 
 pub const no_growth_message = "No pixel of this map clearly grows."
+pub const table_title = "The gentlest successful crouch in each tongue:"
+
+pub fn brief<D: Decimal>(number: D) -> Text { number.text().without_trailing_zeros() }
 
 pub fn describe(swing: Swing) -> Text {
   swings = (swing.passes_per_minute() / 2.0).to_fixed(1)
@@ -30,13 +33,11 @@ pub fn is_at_side(grid: Grid, crouch: Crouch) -> Bool {
 
 pub fn text(swing: Swing, grid: Grid, crouches: [Crouch]) -> Text {
   var out = "{describe(swing)}\n"
-  out.add("Mapped {grid.slowest.text().without_trailing_zeros()} to ")
-  out.add("{grid.fastest.text().without_trailing_zeros()} crouches a minute, ")
-  out.add("up to {grid.deepest.text().without_trailing_zeros()} m deep, ")
-  out.add("in {grid.width} by {grid.height} pixels.\n\n")
+  out.add("Mapped {brief(grid.slowest)} to {brief(grid.fastest)} crouches a minute, ")
+  out.add("up to {brief(grid.deepest)} m deep, in {grid.width} by {grid.height} pixels.\n\n")
   if crouches.is_empty() { return "{out}{no_growth_message}\n" }
 
-  out.add("The gentlest successful crouch in each tongue:\n")
+  out.add("{table_title}\n")
   out.add(table_line(["Tongue", "Crouches/min", "Depth (m)", "Gain per crouch", "Pixel (x,y)"]))
   out.add("\n")
   for crouch in crouches {

@@ -1,11 +1,13 @@
-// The chart as a poster, with axes.
+// The chart as a poster, with axes, a key and the gentlest crouches.
 import markup
 import ./chart { Chart }
 import ./grid { Grid }
 import ./palette { Color }
 import ./report
+import ./shape { Shape }
 import ./swing { Swing }
 import ./ticks
+import ./tongues { Crouch }
 
 // A chart of any size is stretched to fill this frame. The default one fits it pixel for pixel.
 const left = 84
@@ -15,6 +17,13 @@ const frame_height = 501
 const bottom = top + frame_height
 
 const page_width = 1170
+const panel_left = 920
+const panel_width = 220
+
+const cards_top = bottom + 112
+const cards_per_line = 4
+const card_width = 268
+const card_height = 72
 
 fn css(color: Color) -> Text {
   "#{Int(color.red).hex(2)}{Int(color.green).hex(2)}{Int(color.blue).hex(2)}"
@@ -77,8 +86,109 @@ fn axes(grid: Grid) -> Html {
     """
 }
 
-pub fn poster(swing: Swing, chart: Chart) -> Text {
-  page_height = bottom + 72
+fn heading(x: Int, y: Int, words: Str) -> Html {
+  "<text x='{x}' y='{y}' font-size='16' font-weight='bold' fill='#f2f5fb'>{words}</text>"
+}
+
+fn badge(tongue: Int) -> Html {
+  """
+    <circle r="11" fill="{css(palette.of_tongue(tongue, 8))}"/>
+    <text y="4.5" font-size="13" font-weight="bold" text-anchor="middle" fill="#090d19">{tongue}</text>
+    """
+}
+
+// Rings each reported pixel, and numbers it unless that would cover the number before.
+fn markers(grid: Grid, crouches: [Crouch]) -> List<Html> {
+  var marks = List<Html>(), last_badge_x = F64.infinity()
+  for crouch in crouches {
+    x = x_at(grid, F64(crouch.column) / F64(grid.width - 1))
+    y = y_at(grid, F64(crouch.row) / F64(grid.height - 1))
+    color = css(palette.of_tongue(crouch.growth.tongue, 8))
+    marks.push("""
+      <circle cx="{x.to_fixed(1)}" cy="{y.to_fixed(1)}" r="5" fill="none" stroke="{color}" stroke-width="2"/>
+      """)
+    if (last_badge_x - x).abs() < 24.0 { continue }
+    last_badge_x = x
+    badge_x = if x < F64(left + frame_width - 36) { x + 22.0 } else { x - 22.0 }
+    badge_y = y.clamp(F64(top + 13), F64(bottom - 13))
+    place = "{badge_x.to_fixed(1)} {badge_y.to_fixed(1)}"
+    marks.push("<g transform='translate({place})'>{badge(crouch.growth.tongue)}</g>\n")
+  }
+
+  marks
+}
+
+fn shape_panel(shape: Shape) -> Html {
+  line = shape.points
+    .map(point => {
+      x = F64(panel_left) + F64(panel_width) * point.phase
+      y = F64(top + 54) + 70.0 * point.level
+      "{x.to_fixed(1)},{y.to_fixed(1)}"
+    })
+    .join(" ")
+  """
+    {heading(panel_left, top + 14, "One crouch")}
+    <path d="M{panel_left} {top + 54}h{panel_width}m0 70h-{panel_width}" stroke="#34405e"/>
+    <polyline points="{line}" fill="none" stroke="#f2f5fb" stroke-width="2.5" stroke-linejoin="round"/>
+    <text x="{panel_left}" y="{top + 45}" font-size="12">standing</text>
+    <text x="{panel_left}" y="{top + 142}" font-size="12">full depth</text>
+    <text x="{panel_left + panel_width}" y="{top + 142}" font-size="12" text-anchor="end">time →</text>
+    """
+}
+
+fn swatch(y: Int, color: Color, words: Str) -> Html {
+  """
+    <rect x="{panel_left}" y="{y}" width="22" height="16" fill="{css(color)}" stroke="#34405e"/>
+    <text x="{panel_left + 32}" y="{y + 13}">{words}</text>
+    """
+}
+
+// The hues repeat, so the key shows each only once.
+fn key(crouches: [Crouch]) -> List<Html> {
+  var parts: List<Html> = [
+    heading(panel_left, top + 196, "Does the swing climb?"),
+    swatch(top + 212, palette.no_growth, "No"),
+    swatch(top + 238, palette.too_close, "Too close to call"),
+  ]
+  if crouches.is_empty() { return parts }
+
+  parts.push("<text x='{panel_left}' y='{top + 284}'>Yes, by this % each crouch:</text>")
+  cell = panel_width / palette.shade_starts.size
+  for shade, percent in palette.shade_starts {
+    x = panel_left + cell * shade
+    parts.push("<text x='{x}' y='{top + 306}' font-size='11'>{percent}</text>")
+    var hues = Set<Color>()
+    for crouch in crouches {
+      color = palette.of_tongue(crouch.growth.tongue, shade)
+      if hues.has(color) { continue }
+      y = top + 312 + 18 * hues.size
+      parts.push("<rect x='{x}' y='{y}' width='{cell}' height='15' fill='{css(color)}'/>")
+      hues.add(color)
+    }
+  }
+
+  parts
+}
+
+fn card(grid: Grid, crouch: Crouch, index: Int) -> Html {
+  x = left + 11 + card_width * (index % cards_per_line)
+  y = cards_top + card_height * (index / cards_per_line)
+  passes = crouch.growth.tongue.with_noun("pass", "passes")
+  note = if report.is_at_side(grid, crouch) { ", at the map's side" } else { "" }
+  """
+    <g transform="translate({x} {y})">{badge(crouch.growth.tongue)}
+      <text x="20" y="5" font-size="16" fill="#f2f5fb">{report.brief(crouch.depth)} m deep</text>
+      <text x="20" y="24">{report.brief(crouch.tempo)} crouches a minute</text>
+      <text x="20" y="41" font-size="12" fill="#8794b3">{passes} per crouch{note}</text>
+    </g>
+
+    """
+}
+
+pub fn poster(swing: Swing, shape: Shape, chart: Chart, crouches: [Crouch]) -> Text {
+  cards = List.filled_by(crouches.size, index => card(chart.grid, crouches[index], index))
+  summary = if crouches.is_empty() { report.no_growth_message } else { report.table_title }
+  page_height = cards_top + card_height * crouches.size.ceil_div(cards_per_line)
   page: Html = """
     <svg xmlns="http://www.w3.org/2000/svg" width="{page_width}" height="{page_height}"
       viewBox="0 0 {page_width} {page_height}" font-family="Helvetica, Arial, sans-serif"
@@ -89,6 +199,11 @@ pub fn poster(swing: Swing, chart: Chart) -> Text {
     <text x="{left}" y="78" font-size="15">{report.describe(swing)}</text>
     {pixels(chart)}
     {axes(chart.grid)}
+    {markers(chart.grid, crouches)}
+    {shape_panel(shape)}
+    {key(crouches)}
+    {heading(left, cards_top - 28, summary)}
+    {cards}
     </svg>
 
     """
