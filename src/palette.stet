@@ -7,7 +7,7 @@ pub const no_growth = Color { red: 16, green: 23, blue: 42 }
 pub const too_close = Color { red: 255, green: 255, blue: 255 }
 
 // The gain per crouch, in percent, at which each shade begins.
-pub const shade_starts = [0, 1, 2, 4, 6, 9, 12, 16, 20, 25]
+pub const shade_starts = [0, 1, 2, 4, 7, 11, 16, 24, 36, 60]
 
 pub type Shade = Int where 0 <= it < 10
 
