@@ -30,6 +30,10 @@ fn call_pixel(center: Verdict, corners: [Verdict; 4]) -> Verdict {
   if is_clear { center } else { :too_close }
 }
 
+fn verdict_at(swing: Swing, shape: Shape, grid: Grid, row: Int, column: Int) -> Verdict {
+  swing.follow(shape, per_minute(grid.tempo(column)), meters(grid.depth(row))).verdict()
+}
+
 fn corner_row(swing: Swing, shape: Shape, grid: Grid, edge: Int) -> List<Verdict> {
   depth = grid.edge_depth(edge)
   List.filled_by(grid.width + 1, at => swing.follow(shape, grid.edge_tempo(at), depth).verdict())
@@ -47,15 +51,21 @@ fn pixel_row(
     every pixel in result { pixel is :no_growth }
   }
 
+  claim if grid.depth(row) > 0 and not shape.is_still() {
+    every column in 0..grid.width {
+      result[column] is :too_close
+        or identical(result[column], verdict_at(swing, shape, grid, row, column))
+    }
+  }
+
   // A rider who doesn't move does no work. That's certain even at a resonance with no friction,
   // which the calculation could only find too close to call.
-  depth = grid.depth(row)
-  if depth == 0 or shape.is_still() { return List.filled(grid.width, Verdict.no_growth) }
+  if grid.depth(row) == 0 or shape.is_still() { return List.filled(grid.width, Verdict.no_growth) }
 
   below = corners[row]
   above = corners[row + 1]
   List.filled_by(grid.width, column => {
-    center = swing.follow(shape, per_minute(grid.tempo(column)), meters(depth)).verdict()
+    center = verdict_at(swing, shape, grid, row, column)
     call_pixel(center, [below[column], below[column + 1], above[column], above[column + 1]])
   })
 }
@@ -67,6 +77,16 @@ pub fn calculate(swing: Swing, shape: Shape, grid: Grid) -> Chart {
   claim every row in 0..grid.height {
     if grid.depth(row) == 0 or shape.is_still() {
       every pixel in result.rows[row] { pixel is :no_growth }
+    }
+  }
+
+  // Any other pixel has the verdict of its own tempo and depth, or else is too close to call.
+  claim every row in 0..grid.height {
+    if grid.depth(row) > 0 and not shape.is_still() {
+      every column in 0..grid.width {
+        result.rows[row][column] is :too_close
+          or identical(result.rows[row][column], verdict_at(swing, shape, grid, row, column))
+      }
     }
   }
 
