@@ -2,7 +2,7 @@ import cli
 import io
 import system
 import ./chart
-import ./grid { Depth, Grid, Side, Tempo }
+import ./grid { Depth, Grid, Side, Tempo, meters }
 import ./ppm
 import ./report
 import ./shape { Shape }
@@ -60,7 +60,7 @@ fn choose_grid(options: Options, swing: Swing) -> Grid {
     fail Failure.bad_input("--slowest ({slowest}) has to be less than --fastest ({fastest})")
   }
 
-  if deepest == 0 or grid.meters(deepest) > swing.rope {
+  if deepest == 0 or meters(deepest) > swing.rope {
     fail Failure.bad_input("--deepest has to be above 0, and no more than the rope's length")
   }
 
@@ -72,33 +72,29 @@ fn read_shape(file: cli.FileOrDash) -> Shape {
   shape.parse(bytes.utf8_lossy()) catch e { fail Failure.bad_input("{file.text()}: {e}") }
 }
 
-fn check_output(output: cli.File?, shape: cli.FileOrDash) {
-  if output is some(file) and shape.path() is some(input) {
-    is_input = io.is_same_file(file.path(), input) catch e { fail Failure.write_failed("{e}") }
-    if is_input {
-      fail Failure.bad_input("{file.text()} is the shape, and won't be overwritten")
+// Saves a picture, unless that would replace one of this run's other files, under any name.
+fn save(file: cli.File, picture: [u8], others: [cli.File?]) {
+  for other in others {
+    some(kept) = other else continue
+    is_same = io.is_same_file(file.path(), kept.path()) catch e { fail Failure.write_failed("{e}") }
+    if is_same {
+      fail Failure.bad_input("saving {file.text()} would overwrite {kept.text()}")
     }
   }
-}
 
-fn save(file: cli.File, picture: [u8]) {
-  io.save_or_print(file.path(), add => add(picture)) catch e { fail Failure.write_failed("{e}") }
+  io.save(file.path(), picture) catch e { fail Failure.write_failed("{e}") }
 }
 
 fn run(options: Options) {
   swing = Swing { rope: options.rope, friction: options.friction }
   grid = choose_grid(options, swing)
   shape = read_shape(options.shape)
-  check_output(options.svg, options.shape)
-  check_output(options.ppm, options.shape)
-  if options.svg is some(a) and options.ppm is some(b) and a.text() == b.text() {
-    fail Failure.bad_input("--svg and --ppm need different files")
-  }
-
   map = chart.calculate(swing, shape, grid)
   crouches = tongues.gentlest(map)
-  if options.svg is some(file) { save(file, svg.poster(swing, shape, map, crouches)) }
-  if options.ppm is some(file) { save(file, ppm.encode(map)) }
+
+  input = options.shape.file()
+  if options.svg is some(file) { save(file, svg.poster(swing, shape, map, crouches), [input]) }
+  if options.ppm is some(file) { save(file, ppm.encode(map), [input, options.svg]) }
   io.with_stdout(add => add(report.text(swing, grid, crouches))) catch e {
     fail Failure.write_failed("{e}")
   }

@@ -115,14 +115,18 @@ test "a rider who never crouches gets a blank PPM, even with no friction" with s
   })
 }
 
-test "a picture never replaces the shape, and a failed save is reported" with scenarios {
+test "a picture never replaces the shape or the other picture, and a failed save is reported"
+    with scenarios {
   with_tool(() => {
-    expect run_command("square {small} --svg map --ppm map")
-      == refusal("--svg and --ppm need different files")
+    for name in ["map", "./map"] {
+      expect run_command("square {small} --svg map --ppm {name}")
+        == refusal("saving {name} would overwrite map")
+    }
+
     expect run_command("square {small} --svg square")
-      == refusal("square is the shape, and won't be overwritten")
+      == refusal("saving square would overwrite square")
     expect run_command("square {small} --ppm ./square")
-      == refusal("./square is the shape, and won't be overwritten")
+      == refusal("saving ./square would overwrite square")
     expect read_file("square") == square
     expect run_command("square {small} --ppm nowhere/map") == CommandResult {
       exit_code: 1,
