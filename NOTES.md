@@ -18,3 +18,17 @@
 3. A pixel that's too close to the boundary to call has a color that no other pixel has.
 4. Each reported crouch is an actual pixel of its region, and none in that region is shallower.
 5. Every region in the picture is reported, once.
+
+## Other rules
+- The boundary runs through a pixel if its center and its four corners don't all get the same verdict
+  and tongue. A tongue that's thinner than half a pixel can slip between them unseen.
+- A tongue with only too-close pixels has no region, and isn't reported.
+- The allowance for rounding grows with the square of the test motions' size. So a shape that
+  multiplies the swing by many millions within one cycle can be left as too close to call.
+- Of a tongue's equally shallow pixels, the one that gains most is reported.
+- A reported crouch in the first or last column is marked, as its tongue may go on past the map.
+- Tempos are whole thousandths of a crouch a minute, and depths are whole micrometers. In a very
+  narrow range, neighboring pixels can share one.
+- Gain is the factor on the swing's angle, and not on its height or energy.
+- The tongues' hues repeat after five.
+- A picture replaces an existing file, but not the shape's file or the same run's other picture.
