@@ -79,7 +79,8 @@ fn Motions.glide(edit self, duration: F64, from_length: F64, to_length: F64, dra
 }
 
 // What one cycle does, in terms of the matrix whose columns are the two motions at its end.
-pub data Cycle { trace: F64, determinant: F64, crossings: Int, error: F64 }
+// `error` is how far rounding may have moved the trace. It's NaN if the motions overflowed.
+pub data Cycle { trace: F64, determinant: F64, crossings: Int, error: F64 } where not (error < 0.0)
 
 // Over a thousand times the rounding of one operation. An error that's made along the way can be
 // magnified later, so the allowance also grows with the square of the motions' peak.
@@ -115,6 +116,11 @@ pub type Verdict = no_growth | too_close | grows(Growth)
 // The matrix has an eigenvalue larger than 1 in size just when |trace| > 1 + determinant.
 pub fn Cycle.verdict(self) -> Verdict {
   claim (result is :grows(_)) == (@trace.abs() - (1.0 + @determinant) > @error)
+  claim (result is :no_growth) == (@trace.abs() - (1.0 + @determinant) < -@error)
+
+  // Whatever the allowance is, a swing is never called on the wrong side of the boundary.
+  claim if result is :grows(_) { @trace.abs() > 1.0 + @determinant }
+  claim if result is :no_growth { @trace.abs() < 1.0 + @determinant }
 
   excess = @trace.abs() - (1.0 + @determinant)
   if excess > @error { return :grows(Growth { tongue: @tongue(), gain: @gain() }) }

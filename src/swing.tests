@@ -93,6 +93,19 @@ test "a long ride shows the gain and the passes per crouch that were predicted" 
   expect tongues == Set.of([1, 2, 3, 4])
 }
 
+test "a swing is uncalled up to the allowance, and no further, on both sides of the boundary" {
+  // The boundary is at a trace of 1.5 or -1.5. These numbers are all exact in binary.
+  sign = each(1.0, -1.0)
+  error = each(0.25, 1.0 / 1024.0 / 1024.0 / 1024.0)
+  [well_below, below, on, above, well_above] = [-1.0625, -1.0, 0.0, 1.0, 1.0625].map(share => {
+    Cycle { trace: sign * (1.5 + share * error), determinant: 0.5, crossings: 1, error }.verdict()
+  }) else panic("there are five")
+
+  expect well_below == :no_growth
+  expect [below, on, above].all(verdict => verdict == :too_close)
+  expect well_above is :grows(growth) and growth.gain > 1.0
+}
+
 test "numbers that overflowed are too close to call" {
   trace = each(F64.nan(), F64.infinity())
   cycle = Cycle { trace, determinant: 1.0, crossings: 1, error: each(F64.nan(), F64.infinity()) }
