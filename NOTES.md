@@ -23,8 +23,9 @@
 - The boundary runs through a pixel if its center and its four corners don't all get the same verdict
   and tongue. A tongue that's thinner than half a pixel can slip between them unseen.
 - A tongue with only too-close pixels has no region, and isn't reported.
-- The allowance for rounding grows with the square of the test motions' size. So a shape that
-  multiplies the swing by many millions within one cycle can be left as too close to call.
+- The allowance for rounding grows with the square of the test motions' size, and of how far
+  crouching against the swing shrinks them. So a shape that multiplies the swing by many millions
+  within one cycle, or pumps it far up and back down, can be left as too close to call.
 - Of a tongue's equally shallow pixels, the one that gains most is reported.
 - A reported crouch in the first or last column is marked, as its tongue may go on past the map.
 - Tempos are whole thousandths of a crouch a minute, and depths are whole micrometers. In a very

@@ -34,7 +34,12 @@ data Motions {
   crossings: Int = 0,  // How often the pushed swing has come back through the bottom.
   steps: Int = 0,
   peak: F64 = 2.0,  // The largest that the motions have been.
+  // How many times smaller the motions are than they once were, apart from what friction took.
+  fall: F64 = 1.0,
+  largest_fall: F64 = 1.0,
 }
+
+fn Motions.size(self) -> F64 { @angle.magnitude() + @momentum.magnitude() }
 
 // Advances by summing the motions' Taylor series, until its terms are as small as the rounding.
 fn Motions.step(edit self, duration: F64, from_length: F64, to_length: F64, drag: F64) {
@@ -59,7 +64,7 @@ fn Motions.step(edit self, duration: F64, from_length: F64, to_length: F64, drag
   @angle = angle
   @momentum = speed * (to_length * to_length)
   @steps += 1
-  @peak = max(@peak, @angle.magnitude() + @momentum.magnitude())
+  @peak = max(@peak, @size())
 }
 
 // Advances while the length changes at a steady rate. Each step is short enough for its series to
@@ -72,19 +77,33 @@ fn Motions.glide(edit self, duration: F64, from_length: F64, to_length: F64, dra
   count = ((1.0 + drag) * (duration + 4.0 * change.abs())).ceil().to_int()
     else panic("the tempo, the rope and the friction have ranges")
   share = 1.0 / F64(count)
+  coasting_size = @size() * (-0.5 * drag * duration).exp()
   for i in 0..count {
     length = from_length + change * share * F64(i)
     @step(duration * share, length, length + change * share, drag)
   }
+
+  // Friction can take the motions all the way to zero, where they stay.
+  if @size() > 0.0 {
+    @fall = max(@fall * coasting_size / @size(), 1.0)
+    @largest_fall = max(@largest_fall, @fall)
+  }
+}
+
+// Over a thousand times the rounding of one operation.
+const error_per_step = 1e-12
+
+// How far rounding may have moved the motions. An error that's made along the way can be magnified
+// later, so this grows with the square of their peak. Crouching against the swing also magnifies
+// errors by as much as it shrinks the motions. The peak doesn't show that if friction had already
+// made them small, or if they're pumped up again afterward.
+fn Motions.allowance(self) -> F64 {
+  error_per_step * F64(@steps) * max(@peak * @peak, @largest_fall * @largest_fall * @size())
 }
 
 // What one cycle does, in terms of the matrix whose columns are the two motions at its end.
 // `error` is how far rounding may have moved the trace. It's NaN if the motions overflowed.
 pub data Cycle { trace: F64, determinant: F64, crossings: Int, error: F64 } where not (error < 0.0)
-
-// Over a thousand times the rounding of one operation. An error that's made along the way can be
-// magnified later, so the allowance also grows with the square of the motions' peak.
-const error_per_step = 1e-12
 
 // `tempo` is in crouches per minute, and `depth` is in meters, up to the rope's length.
 pub fn Swing.follow(self, shape: Shape, tempo: F64, depth: F64) -> Cycle {
@@ -104,7 +123,7 @@ pub fn Swing.follow(self, shape: Shape, tempo: F64, depth: F64) -> Cycle {
     trace: motions.angle.released + motions.momentum.pushed,
     determinant: (-@friction * seconds).exp(),  // This is exact, by Liouville's formula.
     crossings: motions.crossings,
-    error: error_per_step * F64(motions.steps) * motions.peak * motions.peak,
+    error: motions.allowance(),
   }
 }
 

@@ -55,6 +55,68 @@ test "points added along a move change the result by far less than the allowed e
   expect (plain.trace - split.trace).abs() < plain.error / 100.0
 }
 
+// A rider on a 1 m rope stands for `rest` seconds, pumps the swing up for some passes, and then
+// works against it for some more. Each move is an instant one of 1 m, a quarter swing after the
+// last. So each pass multiplies the motions by 2^1.5, and one against the swing undoes one for it
+// exactly, apart from what friction takes. Returns the cycle, and its seconds.
+fn pumped(friction: Friction, rest: F64, up: Int, down: Int) -> (Cycle, F64) {
+  rates = [1.0, 2.0].map(length => (9.80665 / length - friction * friction / 4.0).sqrt())
+  var text = "0 0\n{rest} 0\n", time = rest
+  for quarter in 0..2 * (up + down) {
+    level = if quarter < 2 * up { quarter % 2 } else { 1 - quarter % 2 }
+    text.add("{time} {level}\n")
+    time += pi / 2.0 / rates[level]
+    text.add("{time} {level}\n")
+  }
+
+  shape = shapes.parse("{text}{time} 0") catch e { panic("{e}") }
+  (Swing { rope: 1.0, friction }.follow(shape, 60.0 / time, 1.0), time)
+}
+
+type Passes = Int where 0 <= it <= 40
+
+test "pumping up and back down changes the result by far less than the allowed error" (
+  friction: u8,
+  rest: u8,
+  undone: Passes,
+  further: Passes,
+) {
+  drag = each(0.0, between(0.01, 2.0, friction))
+  wait = between(0.1, 400.0, rest)
+  (plain, plain_seconds) = pumped(drag, wait, 0, further)
+  (detour, seconds) = pumped(drag, wait, undone, undone + further)
+  expected = plain.trace * (-drag * (seconds - plain_seconds) / 2.0).exp()
+  expect (detour.trace - expected).abs() < detour.error / 100.0
+}
+
+test "a swing that's pumped up and back down is never said to grow" {
+  (friction, rest) = each((0.0, 0.5), (0.4, 0.5), (0.4, 60.0), (0.4, 130.0), (0.1, 400.0))
+  verdicts = [1, 5, 25, 30, 35, 40].map(n => pumped(friction, rest, n, n).0.verdict())
+  expect verdicts.all(verdict => verdict is not :grows(_))
+  expect verdicts[0] == :no_growth and verdicts[1] == :no_growth and verdicts[5] == :too_close
+}
+
+test "rounding that a second burst of pumping magnifies is allowed for" {
+  passes = each(10, 14, 16, 18)
+  (plain, _) = pumped(0.0, 0.5, 0, passes)
+  (detour, _) = pumped(0.0, 0.5, passes, 2 * passes)
+  expect (detour.trace - plain.trace).abs() < detour.error / 100.0
+}
+
+test "the allowance is a trillionth for each step, times the square of the motions' peak" {
+  // No step lasts longer than the swing takes to turn one radian of its own cycle.
+  passes = each(1, 10, 20)
+  (cycle, seconds) = pumped(0.0, 0.0, passes, 0)
+  least = 1e-12 * (seconds * 9.80665.sqrt()) * 8.0.powi(passes)
+  expect least < cycle.error < 10.0 * least
+}
+
+test "a swing that's multiplied by a million in one cycle is still called" {
+  expect pumped(0.0, 0.0, 14, 0).0.verdict() is :grows(growth)
+    and growth.tongue == 14
+    and growth.gain.is_near(2.0.powi(21), 1e-3)
+}
+
 test "the calculation itself finds no growth without crouching" (
   rope: u8,
   friction: u8,
