@@ -34,7 +34,35 @@ fn verdict_at(swing: Swing, shape: Shape, grid: Grid, row: Int, column: Int) -> 
   swing.follow(shape, per_minute(grid.tempo(column)), meters(grid.depth(row))).verdict()
 }
 
+// The verdict at the corner that's just below `row`, and just to the left of `column`.
+spec fn corner_verdict(swing: Swing, shape: Shape, grid: Grid, row: Int, column: Int) -> Verdict {
+  swing.follow(shape, grid.edge_tempo(column), grid.edge_depth(row)).verdict()
+}
+
+// The pixel has the verdict of its own tempo and depth if its four corners agree with that, and
+// otherwise is too close to call. A point that rounding could flip agrees with nothing.
+spec fn is_rightly_called(
+  pixel: Verdict,
+  swing: Swing,
+  shape: Shape,
+  grid: Grid,
+  row: Int,
+  column: Int,
+) -> Bool {
+  center = swing.follow(shape, per_minute(grid.tempo(column)), meters(grid.depth(row))).verdict()
+  is_clear = on_same_side(center, corner_verdict(swing, shape, grid, row, column))
+    and on_same_side(center, corner_verdict(swing, shape, grid, row, column + 1))
+    and on_same_side(center, corner_verdict(swing, shape, grid, row + 1, column))
+    and on_same_side(center, corner_verdict(swing, shape, grid, row + 1, column + 1))
+  if is_clear { identical(pixel, center) } else { pixel is :too_close }
+}
+
 fn corner_row(swing: Swing, shape: Shape, grid: Grid, edge: Int) -> List<Verdict> {
+  claim result.size == grid.width + 1
+  claim every at in 0..=grid.width {
+    identical(result[at], corner_verdict(swing, shape, grid, edge, at))
+  }
+
   depth = grid.edge_depth(edge)
   List.filled_by(grid.width + 1, at => swing.follow(shape, grid.edge_tempo(at), depth).verdict())
 }
@@ -46,6 +74,13 @@ fn pixel_row(
   row: Int,
   corners: [List<Verdict>],
 ) -> List<Verdict> {
+  proved require 0 <= row < grid.height and corners.size == grid.height + 1
+  proved require every edge in 0..=grid.height {
+    corners[edge].size == grid.width + 1 and every at in 0..=grid.width {
+      identical(corners[edge][at], corner_verdict(swing, shape, grid, edge, at))
+    }
+  }
+
   claim result.size == grid.width
   claim if grid.depth(row) == 0 or shape.is_still() {
     every pixel in result { pixel is :no_growth }
@@ -53,8 +88,7 @@ fn pixel_row(
 
   claim if grid.depth(row) > 0 and not shape.is_still() {
     every column in 0..grid.width {
-      result[column] is :too_close
-        or identical(result[column], verdict_at(swing, shape, grid, row, column))
+      is_rightly_called(result[column], swing, shape, grid, row, column)
     }
   }
 
@@ -80,12 +114,11 @@ pub fn calculate(swing: Swing, shape: Shape, grid: Grid) -> Chart {
     }
   }
 
-  // Any other pixel has the verdict of its own tempo and depth, or else is too close to call.
+  // Any other pixel is left uncalled just when its own center and corners don't all agree.
   claim every row in 0..grid.height {
     if grid.depth(row) > 0 and not shape.is_still() {
       every column in 0..grid.width {
-        result.rows[row][column] is :too_close
-          or identical(result.rows[row][column], verdict_at(swing, shape, grid, row, column))
+        is_rightly_called(result.rows[row][column], swing, shape, grid, row, column)
       }
     }
   }

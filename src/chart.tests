@@ -1,3 +1,4 @@
+import math { pi }
 import ./reference
 import ./shape as shapes
 import ./swing { Growth }
@@ -71,4 +72,24 @@ test "a pixel that spans two tongues is too close to call" {
   first = Verdict.grows(Growth { tongue: 1, gain: 1.1 })
   third = Verdict.grows(Growth { tongue: 3, gain: 1.1 })
   expect call_pixel(first, [first, first, third, first]) == :too_close
+}
+
+test "any one corner that disagrees, or that rounding could flip, leaves a pixel uncalled" {
+  growing = Verdict.grows(Growth { tongue: 1, gain: 1.1 })
+  (center, opposite) = each((growing, Verdict.no_growth), (Verdict.no_growth, growing))
+  var corners = [center; 4]
+  expect call_pixel(center, corners) == center
+  expect call_pixel(:too_close, corners) == :too_close
+  corners[each(0..4)] = each(opposite, :too_close)
+  expect call_pixel(center, corners) == :too_close
+}
+
+test "a rider who doesn't crouch is painted as not growing, even at an exact resonance" {
+  // This rope makes 40 passes a minute, and the rounding hides which side of the boundary that's
+  // on.
+  swing = Swing { rope: 9.80665 * (1.5 / pi) * (1.5 / pi), friction: 0.0 }
+  grid = Grid { slowest: 20, fastest: 40, deepest: 0.5, width: 2, height: 2 }
+  expect swing.follow(shapes.parse(square), 40.0, 0.0).verdict() == :too_close
+  expect sketch(calculate(swing, shapes.parse(square), grid))[1] == ".."
+  expect sketch(calculate(swing, shapes.parse("0 1\n1 1"), grid)) == ["..", ".."]
 }

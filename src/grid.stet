@@ -28,7 +28,11 @@ pub fn Grid.tempo(self, column: Int) -> Tempo {
 pub fn Grid.depth(self, row: Int) -> Depth {
   require 0 <= row < @height
   claim if row == 0 { result == 0 }
+  claim if row == @height - 1 { result == @deepest }
   claim result <= @deepest
+
+  // The rows are evenly spaced, to within a micrometer.
+  claim 0 <= @deepest.units * row - result.units * (@height - 1) < @height - 1
 
   Depth.units(@deepest.units * row / (@height - 1))
 }
@@ -49,12 +53,18 @@ pub fn meters(depth: Depth) -> F64 { F64(depth.units) / 1e6 }
 // edges stay at the ends of the range.
 pub fn Grid.edge_tempo(self, edge: Int) -> F64 {
   require 0 <= edge <= @width
+  spec before = @tempo(if edge == 0 { 0 } else { edge - 1 })
+  spec after = @tempo(if edge == @width { edge - 1 } else { edge })
+  claim (result * 2e3 - F64(before.units + after.units)).abs() <= 1e-6
 
   (per_minute(@tempo(max(edge - 1, 0))) + per_minute(@tempo(min(edge, @width - 1)))) / 2.0
 }
 
 pub fn Grid.edge_depth(self, edge: Int) -> F64 {
   require 0 <= edge <= @height
+  spec before = @depth(if edge == 0 { 0 } else { edge - 1 })
+  spec after = @depth(if edge == @height { edge - 1 } else { edge })
+  claim (result * 2e6 - F64(before.units + after.units)).abs() <= 1e-6
 
   (meters(@depth(max(edge - 1, 0))) + meters(@depth(min(edge, @height - 1)))) / 2.0
 }

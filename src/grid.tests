@@ -9,3 +9,13 @@ test "the outermost pixels are at the ends of the ranges" (grid: Grid) {
   expect grid.tempo(0) == grid.slowest and grid.tempo(grid.width - 1) == grid.fastest
   expect grid.depth(grid.height - 1) == grid.deepest
 }
+
+test "each column is faster than the last by one ratio, to the nearest thousandth" (grid: Grid) {
+  ratio = (per_minute(grid.fastest) / per_minute(grid.slowest)).pow(1.0 / F64(grid.width - 1))
+  var exact = per_minute(grid.slowest)
+  for column in 1..grid.width {
+    exact *= ratio
+    expect per_minute(grid.tempo(column)).is_near(exact, 0.000501)
+    expect grid.tempo(column - 1) <= grid.tempo(column)
+  }
+}
