@@ -20,10 +20,12 @@ fn percent(gain: F64) -> Text {
   if extra < 0.001 { "<0.001%" } else { "{extra.to_fixed(3)}%" }
 }
 
-fn table_line(cells: [Text; 5]) -> Text {
-  var line = ""
-  for i, width in [6, 14, 11, 17, 13] { line.add(cells[i].pad_start(width)) }
-  line
+fn table_line(tongue: Str, tempo: Str, depth: Str, gain: Str, pixel: Str) -> Text {
+  tongue.pad_start(6)
+    + tempo.pad_start(14)
+    + depth.pad_start(11)
+    + gain.pad_start(17)
+    + pixel.pad_start(13)
 }
 
 // The tongue may go on past the side of the map, and be shallower there.
@@ -31,26 +33,47 @@ pub fn is_at_side(grid: Grid, crouch: Crouch) -> Bool {
   crouch.column == 0 or crouch.column == grid.width - 1
 }
 
-pub fn text(swing: Swing, grid: Grid, crouches: [Crouch]) -> Text {
+// The line gives the crouch's own numbers, and says that it's the pixel (x,y).
+pub spec fn names_pixel(line: [u8], crouch: Crouch, x: Int, y: Int) -> Bool {
+  numbers = "{crouch.growth.tongue}".pad_start(6).bytes
+    + "{crouch.tempo}".pad_start(14).bytes
+    + "{crouch.depth}".pad_start(11).bytes
+    + percent(crouch.growth.gain).pad_start(17).bytes
+    + (signed_decimal(x) + [','] + signed_decimal(y)).pad_start(13, ' ')
+  line == numbers + "\n".bytes or line == numbers + "  (at the side of the map)\n".bytes
+}
+
+pub fn crouch_line(grid: Grid, crouch: Crouch) -> Text {
+  claim names_pixel(result, crouch, crouch.column, grid.height - 1 - crouch.row)
+
+  line = table_line(
+    "{crouch.growth.tongue}",
+    "{crouch.tempo}",
+    "{crouch.depth}",
+    percent(crouch.growth.gain),
+    "{crouch.column},{grid.from_top(crouch.row)}",
+  )
+  line + if is_at_side(grid, crouch) { "  (at the side of the map)\n" } else { "\n" }
+}
+
+// All that comes before the crouches.
+pub fn opening(swing: Swing, grid: Grid, has_crouches: Bool) -> Text {
   var out = "{describe(swing)}\n"
   out.add("Mapped {brief(grid.slowest)} to {brief(grid.fastest)} crouches a minute, ")
   out.add("up to {brief(grid.deepest)} m deep, in {grid.width} by {grid.height} pixels.\n\n")
-  if crouches.is_empty() { return "{out}{no_growth_message}\n" }
+  if not has_crouches { return "{out}{no_growth_message}\n" }
 
-  out.add("{table_title}\n")
-  out.add(table_line(["Tongue", "Crouches/min", "Depth (m)", "Gain per crouch", "Pixel (x,y)"]))
-  out.add("\n")
-  for crouch in crouches {
-    out.add(table_line([
-      "{crouch.growth.tongue}",
-      "{crouch.tempo}",
-      "{crouch.depth}",
-      percent(crouch.growth.gain),
-      "{crouch.column},{grid.from_top(crouch.row)}",
-    ]))
+  titles = table_line("Tongue", "Crouches/min", "Depth (m)", "Gain per crouch", "Pixel (x,y)")
+  "{out}{table_title}\n{titles}\n"
+}
 
-    out.add(if is_at_side(grid, crouch) { "  (at the side of the map)\n" } else { "\n" })
-  }
+pub fn text(swing: Swing, grid: Grid, crouches: [Crouch]) -> Text {
+  // Each crouch has one line, in order, and nothing else follows the opening.
+  claim result.bytes
+    == opening(swing, grid, crouches.size > 0).bytes
+      + crouches.flat_map(crouch => crouch_line(grid, crouch).bytes)
 
+  var out = opening(swing, grid, not crouches.is_empty())
+  for crouch in crouches { out.add(crouch_line(grid, crouch)) }
   out
 }
