@@ -1,14 +1,15 @@
 import cli
 import io
 import system
-import ./chart
+import ./chart { Chart }
 import ./grid { Depth, Grid, Side, Tempo, meters }
+import ./palette
 import ./ppm
 import ./report
 import ./shape { Shape }
 import ./svg
 import ./swing { Friction, Rope, Swing }
-import ./tongues
+import ./tongues { Crouch }
 
 // Maps the tempos and depths of crouching that make a swing climb. SHAPE is a file, or - for
 // standard input, with a time and a level on each line. Level 0 is standing.
@@ -85,7 +86,41 @@ fn save(file: cli.File, picture: [u8], others: [cli.File?]) {
   io.save(file.path(), picture) catch e { fail Failure.write_failed("{e}") }
 }
 
+// The pixel (x,y) that the report gives for a crouch has that crouch's color in the saved PPM.
+pub proof fn report_points_into_picture(map: Chart, picture: [u8], crouch: Crouch) {
+  require ppm.is_picture_of(picture, map) and tongues.is_pixel_of(map, crouch)
+
+  spec x = crouch.column
+  spec y = map.grid.height - 1 - crouch.row
+  claim 0 <= x < map.grid.width and 0 <= y < map.grid.height
+  claim report.names_pixel(report.crouch_line(map.grid, crouch), crouch, x, y)
+  claim ppm.has_color(picture, map.grid, x, y, palette.of_pixel(:grows(crouch.growth)))
+}
+
 fn run(options: Options) {
+  // The report and the pictures all come from one chart, for the rope and the friction asked for.
+  claim if succeeds {
+    any chart.calculate(swing, shape, grid) returned map {
+      crouches = tongues.gentlest(map)
+      identical(swing, Swing { rope: options.rope, friction: options.friction })
+        and io.printed() == report.text(swing, grid, crouches).bytes
+        and (if options.ppm is some(file) {
+          any io.save(path, picture) returned _ {
+            path == file.path() and ppm.is_picture_of(picture, map)
+          }
+        })
+        and (if options.svg is some(file) {
+          any io.save(path, picture) returned _ {
+            path == file.path() and picture == svg.poster(swing, shape, map, crouches).bytes
+          }
+        })
+    }
+  }
+
+  // Nothing else is saved, which might replace one of them.
+  claim io.save.calls.size <= [options.svg, options.ppm].count(file => file is not none)
+  claim never uses files except [files.read, io.save]
+
   swing = Swing { rope: options.rope, friction: options.friction }
   grid = choose_grid(options, swing)
   shape = read_shape(options.shape)

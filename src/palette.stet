@@ -42,6 +42,9 @@ fn shade_of(gain: F64) -> Shade {
 pub fn of_pixel(pixel: Verdict) -> Color {
   claim (result == too_close) == (pixel is :too_close)
   claim (result == no_growth) == (pixel is :no_growth)
+  claim if pixel is :grows(growth) {
+    any shade in 0..10 { result == of_tongue(growth.tongue, shade) }
+  }
 
   match pixel {
     :no_growth => no_growth
