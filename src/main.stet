@@ -68,18 +68,35 @@ fn choose_grid(options: Options, swing: Swing) -> Grid {
   Grid { slowest, fastest, deepest, width: options.width, height: options.height }
 }
 
-fn read_shape(file: cli.FileOrDash) -> Shape {
-  bytes = io.reader_or_stdin(file.path()).read_all() catch e { fail Failure.bad_input("{e}") }
-  shape.parse(bytes.utf8_lossy()) catch e { fail Failure.bad_input("{file.text()}: {e}") }
+// Also returns the file that standard input was redirected from, if that's what was read.
+fn read_input(file: cli.FileOrDash) -> (List<u8>, io.Stat?) {
+  if file.file() is none and io.open_stdin() is some(redirected) {
+    return (redirected.read_all(), redirected.stat())
+  }
+
+  (io.reader_or_stdin(file.path()).read_all(), none)
+}
+
+fn read_shape(file: cli.FileOrDash) -> (Shape, io.Stat?) {
+  (bytes, redirected) = read_input(file) catch e { fail Failure.bad_input("{e}") }
+  parsed = shape.parse(bytes.utf8_lossy()) catch e { fail Failure.bad_input("{file.text()}: {e}") }
+  (parsed, redirected)
 }
 
 // Saves a picture, unless that would replace one of this run's other files, under any name.
-fn save(file: cli.File, picture: [u8], others: [cli.File?]) {
+fn save(file: cli.File, picture: [u8], others: [cli.File?], redirected: io.Stat?) {
   for other in others {
     some(kept) = other else continue
     is_same = io.is_same_file(file.path(), kept.path()) catch e { fail Failure.write_failed("{e}") }
     if is_same {
       fail Failure.bad_input("saving {file.text()} would overwrite {kept.text()}")
+    }
+  }
+
+  if redirected is some(input) {
+    existing = io.stat(file.path()) catch e { fail Failure.write_failed("{e}") }
+    if existing is some(stat) and stat.is_same_file(input) {
+      fail Failure.bad_input("saving {file.text()} would overwrite standard input")
     }
   }
 
@@ -123,13 +140,19 @@ fn run(options: Options) {
 
   swing = Swing { rope: options.rope, friction: options.friction }
   grid = choose_grid(options, swing)
-  shape = read_shape(options.shape)
+  (shape, redirected) = read_shape(options.shape)
   map = chart.calculate(swing, shape, grid)
   crouches = tongues.gentlest(map)
 
   input = options.shape.file()
-  if options.svg is some(file) { save(file, svg.poster(swing, shape, map, crouches), [input]) }
-  if options.ppm is some(file) { save(file, ppm.encode(map), [input, options.svg]) }
+  if options.svg is some(file) {
+    save(file, svg.poster(swing, shape, map, crouches), [input], redirected)
+  }
+
+  if options.ppm is some(file) {
+    save(file, ppm.encode(map), [input, options.svg], redirected)
+  }
+
   io.with_stdout(add => add(report.text(swing, grid, crouches))) catch e {
     fail Failure.write_failed("{e}")
   }
