@@ -29,16 +29,42 @@ fn css(color: Color) -> Text {
   "#{Int(color.red).hex(2)}{Int(color.green).hex(2)}{Int(color.blue).hex(2)}"
 }
 
+// The pixels of a row from `start` up to `end`, which all have one color.
+data Run { start: Size, end: Size, color: Color }
+
+// The runs of the row that's y pixels from the top.
+fn runs_at(chart: Chart, y: Int) -> List<Run> {
+  require 0 <= y < chart.grid.height
+  spec row = chart.rows[chart.grid.height - 1 - y]
+
+  // They cover the row from side to side, with no gap and no overlap.
+  claim result.size > 0 and result[0].start == 0 and result[result.size - 1].end == chart.grid.width
+  claim every i in 1..result.size { result[i].start == result[i - 1].end }
+
+  // Each pixel has the color of its own verdict.
+  claim every run in result {
+    run.start < run.end <= row.size
+      and every x in run.start..run.end { run.color == palette.of_pixel(row[x]) }
+  }
+
+  colors = chart.rows[chart.grid.from_top(y)].map(palette.of_pixel)
+  var runs = List<Run>(), start = 0
+  for end in 1..=colors.size {
+    if end < colors.size and colors[end] == colors[start] { continue }
+    runs.push(Run { start, end, color: colors[start] })
+    start = end
+  }
+
+  runs
+}
+
 // Draws a path for each color, made of a rectangle for each run of it along a row.
 fn pixels(chart: Chart) -> Html {
   var outlines = Map<Color, Text>()
-  for row, verdicts in chart.rows {
-    colors = verdicts.map(palette.of_pixel)
-    y = chart.grid.from_top(row)
-    var x = 0
-    for run in colors.chunks_by(color => color) {
-      outlines.get_or_insert(run[0], "").add("M{x} {y}h{run.size}v1h-{run.size}z")
-      x += run.size
+  for y in reverse 0..chart.grid.height {
+    for run in runs_at(chart, y) {
+      size = run.end - run.start
+      outlines.get_or_insert(run.color, "").add("M{run.start} {y}h{size}v1h-{size}z")
     }
   }
 
