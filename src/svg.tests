@@ -1,5 +1,6 @@
 import ./grid { meters, per_minute }
 import ./reference
+import ./viewer { Poster }
 
 // The text between the first `start` and the next `end`.
 fn within_marks(text: Str, start: Str, end: Str) -> Text {
@@ -53,4 +54,113 @@ test "the poster rings each reported pixel, and gives its numbers" {
 
   expect page.contains(`points="920.0,154.0 1140.0,224.0 1140.0,154.0"`)
   expect page.contains("Too close to call")
+}
+
+const square = "0 0\n0 1\n1 1\n1 0\n2 0"
+const sample_swing = Swing { rope: 2.0, friction: 0.01 }
+
+fn draw(crouch_shape: Shape, grid: Grid) -> (Chart, List<Crouch>, Poster) {
+  map = chart.calculate(sample_swing, crouch_shape, grid)
+  crouches = tongues.gentlest(map)
+  (map, crouches, viewer.view(poster(sample_swing, crouch_shape, map, crouches)))
+}
+
+// Where the middle of a pixel is, if the pixels share the frame equally.
+fn middle(seen: Poster, grid: Grid, row: Int, column: Int) -> (F64, F64) {
+  x = seen.frame.left + seen.frame.width * (F64(column) + 0.5) / F64(grid.width)
+  y = seen.frame.top + seen.frame.height * (1.0 - (F64(row) + 0.5) / F64(grid.height))
+  (x, y)
+}
+
+test "a visitor who goes by the axes and the key is told what a plain swing does" {
+  crouch_shape = shape.parse(square)
+  grid = Grid { slowest: 8, fastest: 48, deepest: 2, width: 150, height: 41 }
+  (_, _, seen) = draw(crouch_shape, grid)
+  var yeses = 0, noes = 0
+  for (tempo, x) in seen.tempo_labels() {
+    for (depth, y) in seen.depth_labels() {
+      size = reference.trace(sample_swing, crouch_shape, tempo, depth).abs()
+      limit = 1.0 + (-0.01 * 60.0 / tempo).exp()
+      match seen.meaning(seen.color_at(x, y)) {
+        :no => {
+          expect size < limit
+          noes += 1
+        }
+        :yes(_, _) => {
+          expect size > limit
+          yeses += 1
+        }
+        :too_close => expect size.is_near(limit, 0.3)
+      }
+    }
+  }
+
+  expect yeses >= 15 and noes >= 40
+}
+
+test "the key gives each pixel's color its true meaning" {
+  // The first has more tongues than there are hues, and the last has none.
+  grid = each(
+    Grid { slowest: 4, fastest: 45, deepest: 2, width: 150, height: 16 },
+    Grid { slowest: 38, fastest: 44, deepest: 0.3, width: 12, height: 40 },
+    Grid { slowest: 30, fastest: 45, deepest: 1, width: 3, height: 2 },
+  )
+  (map, _, seen) = draw(shape.parse(square), grid)
+  var meanings = Map<Text, viewer.Meaning>()
+  for row, verdicts in map.rows {
+    for column, verdict in verdicts {
+      (x, y) = middle(seen, grid, row, column)
+      color = seen.color_at(x, y)
+      meaning = copy meanings.get_or_insert_by(color, () => seen.meaning(color))
+      expect match verdict {
+        :no_growth => meaning == :no
+        :too_close => meaning == :too_close
+        :grows(growth) =>
+          meaning is :yes(from, below) and from <= 100.0 * (growth.gain - 1.0) < below
+      }
+    }
+  }
+}
+
+type SmallSide = Int where 2 <= it <= 30
+
+test "each label on an axis is between the pixels that have its tempo or depth" (
+  ranges: Grid,
+  width: SmallSide,
+  height: SmallSide,
+) {
+  grid = Grid { ..ranges, width, height }
+  map = chart.calculate(Swing { rope: 100.0, friction: 0.0 }, shape.parse("0 0\n1 0"), grid)
+  seen = viewer.view(poster(sample_swing, shape.parse(square), map, []))
+  (tempos, depths) = (seen.tempo_labels(), seen.depth_labels())
+  expect tempos.size >= 2 and depths.size >= 2
+
+  // A position is rounded to a tenth.
+  for column in 0..width {
+    (pixel_x, _) = middle(seen, grid, 0, column)
+    for (tempo, x) in tempos {
+      if x < pixel_x - 0.06 { expect tempo <= per_minute(grid.tempo(column)) }
+      if x > pixel_x + 0.06 { expect tempo >= per_minute(grid.tempo(column)) }
+    }
+  }
+
+  for row in 0..height {
+    (_, pixel_y) = middle(seen, grid, row, 0)
+    for (depth, y) in depths {
+      if y > pixel_y + 0.06 { expect depth <= meters(grid.depth(row)) }
+      if y < pixel_y - 0.06 { expect depth >= meters(grid.depth(row)) }
+    }
+  }
+}
+
+test "each axis has its own title, and the shape's panel has standing at the top" {
+  (_, _, seen) =
+    draw(shape.parse(square), Grid { slowest: 8, fastest: 9, deepest: 1, width: 2, height: 2 })
+  (tempo, depth) = (seen.text("Tempo (crouches a minute)"), seen.text("Depth of crouch (meters)"))
+  expect tempo.x() > seen.frame.left and tempo.y() > seen.frame.top + seen.frame.height
+  expect depth.x() < seen.frame.left and depth.y() < seen.frame.top + seen.frame.height
+
+  [_, standing, _, crouching, ..] =
+    viewer.numbers(seen.all("polyline")[0].attribute("points")) else panic("the shape isn't drawn")
+  expect seen.text("standing").y() < standing < crouching < seen.text("full depth").y()
 }

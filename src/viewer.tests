@@ -1,0 +1,162 @@
+// Reads a poster as a visitor would, by what's drawn where. It only sees the SVG's text, and knows
+// none of the positions or colors that the program chose.
+
+// `left` and `top` are how far the enclosing groups have moved it.
+pub data Element { tag: Text, attributes: Map<Text, Text>, words: Text, left: F64, top: F64 }
+
+pub fn Element.attribute(self, name: Str) -> Text { @attributes.get(name) else "" }
+
+pub fn number(text: Str) -> F64 { text.to_float() else panic("{text} isn't a number") }
+
+pub fn Element.number(self, name: Str) -> F64 { number(@attributes.get(name) else "0") }
+
+pub fn Element.x(self) -> F64 {
+  @left + @number(if @tag == "circle" { "cx" } else { "x" })
+}
+
+pub fn Element.y(self) -> F64 {
+  @top + @number(if @tag == "circle" { "cy" } else { "y" })
+}
+
+pub fn numbers(text: Str) -> List<F64> {
+  text.split_in(ascii_set(" ,()Mhvz")).filter_map(word => word.to_float())
+}
+
+fn attributes_of(tag: Str) -> Map<Text, Text> {
+  quoted = tag.replace("'", "\"")
+  parts = quoted.split('"').list()
+  var attributes = Map<Text, Text>()
+  for i in 1..parts.size by 2 {
+    name = parts[i - 1].words().last() else panic("a value has no name")
+    attributes[name.trim_suffix("=")] = parts[i]
+  }
+
+  attributes
+}
+
+// In the order that they're drawn.
+fn elements_of(page: Str) -> List<Element> {
+  var elements = List<Element>(), open = List<Element>()
+  for piece in page.split('<').list()[1..] {
+    (inside, some(words)) = piece.cut('>') else panic("a tag isn't closed")
+    tag = inside.words().first() else panic("a tag is empty")
+    if tag.strip_prefix("/") is some(closed) {
+      expect open.pop() is some(element) and element.tag == closed
+      continue
+    }
+
+    var element = Element { tag, attributes: attributes_of(inside), words, left: 0.0, top: 0.0 }
+    if open.last() is some(parent) {
+      element.left = parent.left
+      element.top = parent.top
+    }
+
+    if numbers(element.attribute("transform")) is [right, down, ..] {
+      element.left += right
+      element.top += down
+    }
+
+    if not inside.ends_with("/") { open.push(element) }
+    elements.push(element)
+  }
+
+  expect open.is_empty()
+  elements
+}
+
+// A rectangle on the page.
+pub data Area { left: F64, top: F64, width: F64, height: F64 }
+
+pub fn Area.has(self, x: F64, y: F64) -> Bool {
+  @left <= x < @left + @width and @top <= y < @top + @height
+}
+
+pub fn Element.area(self) -> Area {
+  Area { left: @x(), top: @y(), width: @number("width"), height: @number("height") }
+}
+
+pub data Poster { elements: List<Element>, frame: Area, patches: List<(Area, Text)> }
+
+pub fn view(page: Str) -> Poster {
+  elements = elements_of(page)
+  [whole, map] = elements.filter(element => element.tag == "svg") else panic("there's no map")
+  expect numbers(whole.attribute("viewBox"))
+    == [0.0, 0.0, whole.number("width"), whole.number("height")]
+
+  // The map's own units are stretched to fill its frame.
+  expect map.attribute("preserveAspectRatio") == "none"
+  frame = map.area()
+  [first_x, first_y, across, down] = numbers(map.attribute("viewBox")) else panic("no viewBox")
+  (x_scale, y_scale) = (frame.width / across, frame.height / down)
+  var patches = List<(Area, Text)>()
+  for path in elements.filter(element => element.tag == "path" and element.attributes.has("fill")) {
+    for sides in numbers(path.attribute("d")).chunks(5) {
+      area = Area {
+        left: frame.left + (sides[0] - first_x) * x_scale,
+        top: frame.top + (sides[1] - first_y) * y_scale,
+        width: sides[2] * x_scale,
+        height: sides[3] * y_scale,
+      }
+
+      patches.push((area, path.attribute("fill")))
+    }
+  }
+
+  Poster { elements, frame, patches }
+}
+
+pub fn Poster.all(self, tag: Str) -> List<Element> { @elements.filter(each => each.tag == tag) }
+
+pub fn Poster.text(self, words: Str) -> Element {
+  [found] = @all("text").filter(text => text.words == words) else panic("not one {words}")
+  found
+}
+
+pub fn Poster.color_at(self, x: F64, y: F64) -> Text {
+  [(_, color)] = @patches.filter(((area, _)) => area.has(x, y)) else panic("not painted once")
+  color
+}
+
+// What the key says of a color. A gain is in percent, from one label up to the next.
+pub type Meaning = no | too_close | yes(from: F64, below: F64)
+
+pub fn Poster.meaning(self, color: Str) -> Meaning {
+  [swatch] = @all("rect").filter(rect => rect.attribute("fill") == color)
+    else panic("{color} isn't in the key once")
+  area = swatch.area()
+  beside = Area { ..area, left: area.left + area.width }
+  if @all("text").first_where(text => beside.has(text.x(), text.y())) is some(label) {
+    return match label.words {
+      "No" => :no
+      "Too close to call" => :too_close
+      else => panic("the key says {label.words}")
+    }
+  }
+
+  title = @text("Yes, by this % each crouch:")
+  scale = @all("text").filter(text => text.x() >= title.x() and title.y() < text.y() < area.top)
+  from = scale.first_where(text => text.x() == area.left) else panic("a shade has no label")
+  next = scale.first_where(text => text.x() == area.left + area.width)
+  :yes(number(from.words), next.map(text => number(text.words)) else F64.infinity())
+}
+
+// The numbers just below the map, each with its x. Each is centered under a tick.
+pub fn Poster.tempo_labels(self) -> List<(F64, F64)> {
+  bottom = @frame.top + @frame.height
+  labels = @all("text").filter(text => bottom < text.y() < bottom + 30.0)
+  expect labels.all(text => text.attribute("text-anchor") == "middle")
+  expect labels.all(text => @has_tick_at(text.x(), bottom))
+  labels.map(text => (number(text.words), text.x()))
+}
+
+// The numbers just to the left of the map, each with its y. Each is beside a tick.
+pub fn Poster.depth_labels(self) -> List<(F64, F64)> {
+  labels = @all("text").filter(text => @frame.left - 30.0 < text.x() < @frame.left)
+  expect labels.all(text => @has_tick_at(@frame.left, text.y()))
+  labels.map(text => (number(text.words), text.y()))
+}
+
+fn Poster.has_tick_at(self, x: F64, y: F64) -> Bool {
+  @all("path")
+    .any(path => path.attributes.has("stroke") and numbers(path.attribute("d"))[..2] == [x, y])
+}
