@@ -164,3 +164,58 @@ test "each axis has its own title, and the shape's panel has standing at the top
     viewer.numbers(seen.all("polyline")[0].attribute("points")) else panic("the shape isn't drawn")
   expect seen.text("standing").y() < standing < crouching < seen.text("full depth").y()
 }
+
+// It has more tongues than fit on a line of cards, and both of its sides cut one off.
+const crowded = Grid { slowest: 4.85, fastest: 36, deepest: 2, width: 150, height: 16 }
+
+test "each ring is on its crouch's pixel, and a number beside it is that tongue's" {
+  (_, crouches, seen) = draw(shape.parse(square), crowded)
+  rings = seen.all("circle").filter(circle => circle.attribute("fill") == "none")
+  expect crouches.size > 5 and rings.size == crouches.size
+  for i, crouch in crouches {
+    (x, y) = middle(seen, crowded, crouch.row, crouch.column)
+    expect rings[i].x().is_near(x, 0.06) and rings[i].y().is_near(y, 0.06)
+    expect seen.meaning(seen.color_at(rings[i].x(), rings[i].y())) is :yes(_, _)
+    expect is_hue_of(crouch, rings[i].attribute("stroke"))
+  }
+
+  numbers = seen.all("text").filter(text => seen.frame.has(text.x(), text.y()))
+  expect numbers.size > 5
+  for number in numbers {
+    nearest = rings.find_min_by(ring => (ring.x() - number.x()).hypot(ring.y() - number.y()))
+    expect nearest is some(i) and number.words == "{crouches[i].growth.tongue}"
+  }
+}
+
+fn is_hue_of(crouch: Crouch, color: Str) -> Bool {
+  List.filled_by(10, shade => css(palette.of_tongue(crouch.growth.tongue, shade))).has(color)
+}
+
+test "each crouch has a card of its own on the page, with its own numbers" {
+  (_, crouches, seen) = draw(shape.parse(square), crowded)
+  page = seen.all("svg")[0].area()
+  title = seen.text("The gentlest successful crouch in each tongue:")
+  badges = seen.all("circle").filter(circle => circle.y() > title.y())
+  expect badges.size == crouches.size
+  expect crouches[0].column == 149 and crouches[crouches.size - 1].column == 0
+  for i, crouch in crouches {
+    card = viewer.Area { left: badges[i].x(), top: badges[i].y(), width: 200.0, height: 50.0 }
+    tongue = crouch.growth.tongue
+    note = if crouch.column is 0 | 149 { ", at the map's side" } else { "" }
+    expect seen.all("text").filter(text => card.has(text.x(), text.y())).map(text => text.words)
+      == [
+        "{tongue}",
+        "{meters(crouch.depth)} m deep",
+        "{per_minute(crouch.tempo)} crouches a minute",
+        "{tongue} {if tongue == 1 { "pass" } else { "passes" }} per crouch{note}",
+      ]
+    expect is_hue_of(crouch, badges[i].attribute("fill"))
+    expect page.has(card.left + card.width, card.top + card.height)
+  }
+}
+
+test "a poster says that nothing grows just when that's so" {
+  (text, grows) = each((square, true), ("0 0\n1 0", false))
+  (_, _, seen) = draw(shape.parse(text), crowded)
+  expect seen.all("text").any(each => each.words == "No pixel of this map clearly grows.") != grows
+}

@@ -45,7 +45,14 @@ fn elements_of(page: Str) -> List<Element> {
       continue
     }
 
-    var element = Element { tag, attributes: attributes_of(inside), words, left: 0.0, top: 0.0 }
+    var element = Element {
+      tag,
+      attributes: attributes_of(inside),
+      words: words.replace("&#39;", "'"),
+      left: 0.0,
+      top: 0.0,
+    }
+
     if open.last() is some(parent) {
       element.left = parent.left
       element.top = parent.top
