@@ -1,6 +1,8 @@
 // These tests run the real main on a simulated machine.
+import codec
 import server/scenarios { CommandResult, read_file, read_file_bytes, run_command }
 import ./palette { Color }
+import ./viewer
 
 const square = "0 0\n0 1\n1 1\n1 0\n2 0\n"
 const small = "--rope 2.5 --friction 0.05 --width 61 --height 21"
@@ -132,6 +134,24 @@ test "a picture never replaces the shape or the other picture, and a failed save
       exit_code: 1,
       stderr: "pumping: \"nowhere/map\": no such file or folder\n",
     }
+  })
+}
+
+test "the saved poster shows the pixels of the saved PPM, and the crouches of the report"
+    with scenarios {
+  with_tool(() => {
+    result = run_command("square {small} --slowest 10 --fastest 40 --svg map.svg --ppm map.ppm")
+    seen = viewer.view(read_file("map.svg") else panic("nothing was saved"))
+    for y, row in saved_pixels("map.ppm") {
+      for x, color in row {
+        across = seen.frame.left + seen.frame.width * (F64(x) + 0.5) / 61.0
+        down = seen.frame.top + seen.frame.height * (F64(y) + 0.5) / 21.0
+        expect seen.color_at(across, down) == "#{codec.hex([color.red, color.green, color.blue])}"
+      }
+    }
+
+    expect result.stdout.contains("37.321") and result.stdout.contains("12.030")
+    expect seen.text("37.321 crouches a minute").x() < seen.text("12.03 crouches a minute").x()
   })
 }
 

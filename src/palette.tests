@@ -9,3 +9,13 @@ test "the first five tongues share no color" {
 
   expect colors.size == 50
 }
+
+fn distance(a: Color, b: Color) -> Int {
+  (Int(a.red) - b.red).abs() + (Int(a.green) - b.green).abs() + (Int(a.blue) - b.blue).abs()
+}
+
+test "the three answers are far enough apart in color to tell by eye" {
+  growing = of_tongue(each(1..=5), each(0..10))
+  expect distance(no_growth, too_close) > 100
+  expect distance(growing, no_growth) > 100 and distance(growing, too_close) > 100
+}

@@ -111,6 +111,28 @@ test "the allowance is a trillionth for each step, times the square of the motio
   expect least < cycle.error < 10.0 * least
 }
 
+test "friction that shrinks the motions doesn't shrink the allowance" {
+  (cycle, _) = pumped(1.0, 60.0, 0, 0)
+  expect cycle.trace.abs() < 1e-12 and cycle.error > 1e-12 * (60.0 * 9.80665.sqrt()) * 4.0
+}
+
+test "the motions' fall is what the crouching did, whatever the friction" {
+  drag = each(0.0, 0.3)
+  var motions = Motions {}
+  for quarter in 0..40 {
+    length = if (quarter % 2 == 0) == (quarter < 20) { 1.0 } else { 2.0 }
+    motions.glide(pi / 2.0 / (1.0 / length - drag * drag / 4.0).sqrt(), length, length, drag)
+  }
+
+  // Ten passes multiply one of the two motions by 2^15, and ten more undo that.
+  expect 0.99 < motions.largest_fall / 2.0.powi(14) < 2.0
+}
+
+test "a swing that friction stops dead is called not growing" {
+  swing = Swing { rope: 0.1, friction: 10.0 }
+  expect swing.follow(shapes.parse(each(square, lopsided)), 0.1, 0.05).verdict() == :no_growth
+}
+
 test "a swing that's multiplied by a million in one cycle is still called" {
   expect pumped(0.0, 0.0, 14, 0).0.verdict() is :grows(growth)
     and growth.tongue == 14

@@ -82,6 +82,18 @@ pub fn Element.area(self) -> Area {
   Area { left: @x(), top: @y(), width: @number("width"), height: @number("height") }
 }
 
+// Whether an element that's drawn later lies over the middle of this one.
+fn is_hidden(elements: [Element], at: Int) -> Bool {
+  area = elements[at].area()
+  (x, y) = (area.left + area.width / 2.0, area.top + area.height / 2.0)
+  elements[at + 1..].any(later => {
+    is_solid = later.tag == "svg" or (later.tag == "rect" and later.attribute("fill") != "none")
+    is_solid and (is_backdrop(later) or later.area().has(x, y))
+  })
+}
+
+fn is_backdrop(element: Element) -> Bool { element.attribute("width") == "100%" }
+
 pub data Poster { elements: List<Element>, frame: Area, patches: List<(Area, Text)> }
 
 pub fn view(page: Str) -> Poster {
@@ -89,6 +101,12 @@ pub fn view(page: Str) -> Poster {
   [whole, map] = elements.filter(element => element.tag == "svg") else panic("there's no map")
   expect numbers(whole.attribute("viewBox"))
     == [0.0, 0.0, whole.number("width"), whole.number("height")]
+
+  for at, element in elements {
+    if at > 0 and element.tag is "svg" | "rect" | "circle" | "text" and not is_backdrop(element) {
+      expect not is_hidden(elements, at)
+    }
+  }
 
   // The map's own units are stretched to fill its frame.
   expect map.attribute("preserveAspectRatio") == "none"
