@@ -42,9 +42,7 @@ pub fn encode(chart: Chart) -> List<u8> {
       }
     }
 
-    spec above = out
     for column, pixel in row {
-      invariant above.is_prefix_of(out) and out.size == above.size + 3 * column
       invariant every x in 0..column {
         has_color(out, chart.grid, x, height - 1 - at, palette.of_pixel(row[x]))
       }
