@@ -22,6 +22,7 @@
 ## Other rules
 - The boundary runs through a pixel if its center and its four corners don't all get the same verdict
   and tongue. A tongue that's thinner than half a pixel can slip between them unseen.
+- A pixel with no crouching is painted as not growing, even where a tongue's tip touches it.
 - A tongue with only too-close pixels has no region, and isn't reported.
 - The allowance for rounding grows with the square of the test motions' size, and of how far
   crouching against the swing shrinks them. So a shape that multiplies the swing by many millions
@@ -32,4 +33,5 @@
   narrow range, neighboring pixels can share one.
 - Gain is the factor on the swing's angle, and not on its height or energy.
 - The tongues' hues repeat after five.
-- A picture replaces an existing file, but not the shape's file or the same run's other picture.
+- A picture replaces an existing file, but not the shape's file, even one given by `< file`, or the
+  same run's other picture.
