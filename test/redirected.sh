@@ -14,6 +14,15 @@ for option in --svg --ppm; do
   [ "$(cat errors)" = 'pumping: saving square would overwrite standard input' ]
 done
 
+# It's also kept when the shell has read a spreadsheet's heading from it first.
+(echo 'time,level'; cat square) > sheet
+cp sheet whole_sheet
+status=0
+{ read -r heading; "$PROGRAM" - $small --svg sheet > report 2> errors || status=$?; } < sheet
+cmp sheet whole_sheet
+[ $status = 2 ]
+[ "$(cat errors)" = 'pumping: saving sheet would overwrite standard input' ]
+
 # Any other file is still replaced, with the same picture as when the shape is named.
 "$PROGRAM" square $small --ppm named.ppm > named
 "$PROGRAM" - $small --ppm original < square > report
