@@ -68,35 +68,40 @@ fn choose_grid(options: Options, swing: Swing) -> Grid {
   Grid { slowest, fastest, deepest, width: options.width, height: options.height }
 }
 
-// Also returns the file that standard input was redirected from, if that's what was read.
-fn read_input(file: cli.FileOrDash) -> (List<u8>, io.Stat?) {
-  if file.file() is none and io.open_stdin() is some(redirected) {
-    return (redirected.read_all(), redirected.stat())
-  }
+// Where the shape was read from. A stream is a pipe or a terminal, but also a redirected file
+// that's partly read already, or that's open for writing too.
+type Source = named(cli.File) | redirected(io.Stat) | stream
 
-  (io.reader_or_stdin(file.path()).read_all(), none)
+fn read_input(file: cli.FileOrDash) -> (List<u8>, Source) {
+  if file.file() is some(named) { return (io.reader(named.path()).read_all(), :named(named)) }
+  if io.open_stdin() is some(opened) { return (opened.read_all(), :redirected(opened.stat())) }
+  (io.stdin().read_all(), :stream)
 }
 
-fn read_shape(file: cli.FileOrDash) -> (Shape, io.Stat?) {
-  (bytes, redirected) = read_input(file) catch e { fail Failure.bad_input("{e}") }
+fn read_shape(file: cli.FileOrDash) -> (Shape, Source) {
+  (bytes, source) = read_input(file) catch e { fail Failure.bad_input("{e}") }
   parsed = shape.parse(bytes.utf8_lossy()) catch e { fail Failure.bad_input("{file.text()}: {e}") }
-  (parsed, redirected)
+  (parsed, source)
 }
 
-// Saves a picture, unless that would replace one of this run's other files, under any name.
-fn save(file: cli.File, picture: [u8], others: [cli.File?], redirected: io.Stat?) {
+// Whether the path leads to the source's file, under any name.
+fn Source.is_at(self, path: Path) -> Bool {
+  match self {
+    :named(file) => io.is_same_file(path, file.path())
+    :redirected(input) => io.stat(path) is some(stat) and stat.is_same_file(input)
+    :stream =>
+      io.stat(path) is some(stat) and stat.kind is :file and io.is_same_file(path, "/dev/stdin")
+  }
+}
+
+// Saves a picture, unless that would replace one of this run's other files.
+fn save(file: cli.File, picture: [u8], others: [Source?]) {
   for other in others {
     some(kept) = other else continue
-    is_same = io.is_same_file(file.path(), kept.path()) catch e { fail Failure.write_failed("{e}") }
+    is_same = kept.is_at(file.path()) catch e { fail Failure.write_failed("{e}") }
     if is_same {
-      fail Failure.bad_input("saving {file.text()} would overwrite {kept.text()}")
-    }
-  }
-
-  if redirected is some(input) {
-    existing = io.stat(file.path()) catch e { fail Failure.write_failed("{e}") }
-    if existing is some(stat) and stat.is_same_file(input) {
-      fail Failure.bad_input("saving {file.text()} would overwrite standard input")
+      name = if kept is :named(named) { "{named.text()}" } else { "standard input" }
+      fail Failure.bad_input("saving {file.text()} would overwrite {name}")
     }
   }
 
@@ -140,17 +145,16 @@ fn run(options: Options) {
 
   swing = Swing { rope: options.rope, friction: options.friction }
   grid = choose_grid(options, swing)
-  (shape, redirected) = read_shape(options.shape)
+  (shape, source) = read_shape(options.shape)
   map = chart.calculate(swing, shape, grid)
   crouches = tongues.gentlest(map)
 
-  input = options.shape.file()
   if options.svg is some(file) {
-    save(file, svg.poster(swing, shape, map, crouches), [input], redirected)
+    save(file, svg.poster(swing, shape, map, crouches), [source])
   }
 
   if options.ppm is some(file) {
-    save(file, ppm.encode(map), [input, options.svg], redirected)
+    save(file, ppm.encode(map), [source, options.svg.map(other => Source.named(other))])
   }
 
   io.with_stdout(add => add(report.text(swing, grid, crouches))) catch e {
