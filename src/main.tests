@@ -1,6 +1,6 @@
 // These tests run the real main on a simulated machine.
 import codec
-import server/scenarios { CommandResult, read_file, read_file_bytes, run_command }
+import server/scenarios { CommandResult, read_file, read_file_bytes, run_command, write_file }
 import ./palette { Color }
 import ./viewer
 
@@ -134,6 +134,16 @@ test "a picture never replaces the shape or the other picture, and a failed save
       exit_code: 1,
       stderr: "pumping: \"nowhere/map\": no such file or folder\n",
     }
+  })
+}
+
+test "a run that's refused for giving both pictures one name leaves that file alone"
+    with scenarios {
+  with_tool(() => {
+    write_file("map.ppm", "an earlier map")
+    expect run_command("square {small} --svg map.ppm --ppm map.ppm")
+      == refusal("saving map.ppm would overwrite map.ppm")
+    expect read_file("map.ppm") == "an earlier map"
   })
 }
 
