@@ -1,5 +1,5 @@
 #!/usr/bin/env python3
-"""Tries each way to give the shape with each name for a picture, and looks at the files after."""
+"""Tries each way to give the shape with each choice of names for the pictures."""
 import itertools
 import os
 import subprocess
@@ -53,9 +53,9 @@ def check(way, pictures):
     code, after = run(way, pictures)
     targets = [FILES[name] for name in pictures.values()]
     case = (way, pictures)
-    assert after["shape"] == BEFORE["shape"], case
-    if "shape" in targets:
+    if "shape" in targets or len(set(targets)) < len(targets):
         assert code == 2, case
+        assert {file: after[file] for file in BEFORE} == BEFORE, case
     else:
         assert code == 0, case
         for option, name in pictures.items():
@@ -65,3 +65,5 @@ def check(way, pictures):
 
 for way, option, name in itertools.product(WAYS, STARTS, FILES):
     check(way, {option: name})
+for way, svg, ppm in itertools.product(WAYS, FILES, FILES):
+    check(way, {"--svg": svg, "--ppm": ppm})
