@@ -34,4 +34,5 @@
 - Gain is the factor on the swing's angle, and not on its height or energy.
 - The tongues' hues repeat after five.
 - A picture replaces an existing file, but not the shape's file, even one given by `< file`, or the
-  same run's other picture.
+  same run's other picture. Such a run is refused before it changes any existing file. If both
+  pictures name one new file, it's left holding the poster.

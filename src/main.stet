@@ -94,17 +94,23 @@ fn Source.is_at(self, path: Path) -> Bool {
   }
 }
 
-// Saves a picture, unless that would replace one of this run's other files.
-fn save(file: cli.File, picture: [u8], others: [Source?]) {
-  for other in others {
-    some(kept) = other else continue
-    is_same = kept.is_at(file.path()) catch e { fail Failure.write_failed("{e}") }
-    if is_same {
-      name = if kept is :named(named) { "{named.text()}" } else { "standard input" }
-      fail Failure.bad_input("saving {file.text()} would overwrite {name}")
-    }
+fn refuse_to_overwrite(picture: cli.File?, kept: Source) {
+  file = picture else return
+  is_same = kept.is_at(file.path()) catch e { fail Failure.write_failed("{e}") }
+  if is_same {
+    name = if kept is :named(named) { "{named.text()}" } else { "standard input" }
+    fail Failure.bad_input("saving {file.text()} would overwrite {name}")
   }
+}
 
+// Refuses a picture that would replace the shape's file or the other picture.
+fn check_names(options: Options, source: Source) {
+  refuse_to_overwrite(options.svg, source)
+  refuse_to_overwrite(options.ppm, source)
+  if options.svg is some(poster) { refuse_to_overwrite(options.ppm, :named(poster)) }
+}
+
+fn save(file: cli.File, picture: [u8]) {
   io.save(file.path(), picture) catch e { fail Failure.write_failed("{e}") }
 }
 
@@ -146,15 +152,16 @@ fn run(options: Options) {
   swing = Swing { rope: options.rope, friction: options.friction }
   grid = choose_grid(options, swing)
   (shape, source) = read_shape(options.shape)
+  check_names(options, source)
   map = chart.calculate(swing, shape, grid)
   crouches = tongues.gentlest(map)
 
-  if options.svg is some(file) {
-    save(file, svg.poster(swing, shape, map, crouches), [source])
-  }
+  if options.svg is some(file) { save(file, svg.poster(swing, shape, map, crouches)) }
 
   if options.ppm is some(file) {
-    save(file, ppm.encode(map), [source, options.svg.map(other => Source.named(other))])
+    // Two names for a new file only turn out to be one when the poster has made it.
+    check_names(options, source)
+    save(file, ppm.encode(map))
   }
 
   io.with_stdout(add => add(report.text(swing, grid, crouches))) catch e {
