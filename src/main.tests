@@ -42,6 +42,14 @@ test "a tongue that the map cuts off is marked" with scenarios {
   })
 }
 
+test "a tongue that's cut off is marked when several columns share the fastest tempo"
+    with scenarios {
+  with_tool(() => {
+    line = run_command("square {small} --slowest 36 --fastest 36.01").stdout.lines()[5]
+    expect line.contains(" 36.010 ") and line.ends_with("(at the side of the map)")
+  })
+}
+
 test "nothing grows without a crouch, or against heavy friction" with scenarios {
   with_tool(() => {
     for arguments in ["still --friction 0", "square --friction 10"] {
