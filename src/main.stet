@@ -121,7 +121,7 @@ pub proof fn report_points_into_picture(map: Chart, picture: [u8], crouch: Crouc
   spec x = crouch.column
   spec y = map.grid.height - 1 - crouch.row
   claim 0 <= x < map.grid.width and 0 <= y < map.grid.height
-  claim report.names_pixel(report.crouch_line(map.grid, crouch), crouch, x, y)
+  claim report.names_pixel(report.crouch_line(map.grid, crouch), map.grid, crouch, x, y)
   claim ppm.has_color(picture, map.grid, x, y, palette.of_pixel(:grows(crouch.growth)))
 }
 

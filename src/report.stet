@@ -33,18 +33,23 @@ pub fn is_at_side(grid: Grid, crouch: Crouch) -> Bool {
   crouch.column == 0 or crouch.column == grid.width - 1
 }
 
-// The line gives the crouch's own numbers, and says that it's the pixel (x,y).
-pub spec fn names_pixel(line: [u8], crouch: Crouch, x: Int, y: Int) -> Bool {
+// The line gives the crouch's own numbers, and says that it's the pixel (x,y). It's marked just
+// when the map has no slower tempo, or no faster one.
+pub spec fn names_pixel(line: [u8], grid: Grid, crouch: Crouch, x: Int, y: Int) -> Bool {
   numbers = "{crouch.growth.tongue}".pad_start(6).bytes
     + "{crouch.tempo}".pad_start(14).bytes
     + "{crouch.depth}".pad_start(11).bytes
     + percent(crouch.growth.gain).pad_start(17).bytes
     + (signed_decimal(x) + [','] + signed_decimal(y)).pad_start(13, ' ')
-  line == numbers + "\n".bytes or line == numbers + "  (at the side of the map)\n".bytes
+  if grid.slowest < crouch.tempo < grid.fastest {
+    line == numbers + "\n".bytes
+  } else {
+    line == numbers + "  (at the side of the map)\n".bytes
+  }
 }
 
 pub fn crouch_line(grid: Grid, crouch: Crouch) -> Text {
-  claim names_pixel(result, crouch, crouch.column, grid.height - 1 - crouch.row)
+  claim names_pixel(result, grid, crouch, crouch.column, grid.height - 1 - crouch.row)
 
   line = table_line(
     "{crouch.growth.tongue}",

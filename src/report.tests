@@ -1,6 +1,38 @@
+import ./chart
+import ./grid { Tempo }
+import ./shape
+import ./svg
+
 test percent {
   1.0000001 => "<0.001%"
   1.000011  => "0.001%"
   1.0005    => "0.050%"
   3.0       => "200.000%"
+}
+
+// This swing's main tongue has its tip at 37.6 crouches a minute.
+const sample_swing = Swing { rope: 2.5, friction: 0.05 }
+
+type Columns = Int where 2 <= it <= 60
+
+test "a map that ends short of a tongue's tip says so, however narrow it is" (
+  span: u8,
+  width: Columns,
+) {
+  thousandths = 1 + Int(span) * each(1, 4)
+  (slowest, fastest) = each((36_500 - thousandths, 36_500), (38_100, 38_100 + thousandths))
+  grid = Grid {
+    slowest: Tempo.units(slowest),
+    fastest: Tempo.units(fastest),
+    deepest: 0.5,
+    width,
+    height: 21,
+  }
+
+  square = shape.parse("0 0\n0 1\n1 1\n1 0\n2 0")
+  map = chart.calculate(sample_swing, square, grid)
+  crouches = tongues.gentlest(map)
+  expect crouches.size == 1
+  expect text(sample_swing, grid, crouches).ends_with("(at the side of the map)\n")
+  expect svg.poster(sample_swing, square, map, crouches).contains(" side</text>")
 }
