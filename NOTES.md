@@ -28,7 +28,7 @@
   crouching against the swing shrinks them. So a shape that multiplies the swing by many millions
   within one cycle, or pumps it far up and back down, can be left as too close to call.
 - Of a tongue's equally shallow pixels, the one that gains most is reported.
-- A reported crouch in the first or last column is marked, as its tongue may go on past the map.
+- A reported crouch at the map's slowest or fastest tempo is marked, as its tongue may go on past it.
 - Tempos are whole thousandths of a crouch a minute, and depths are whole micrometers. In a very
   narrow range, neighboring pixels can share one.
 - Gain is the factor on the swing's angle, and not on its height or energy.

@@ -28,9 +28,10 @@ fn table_line(tongue: Str, tempo: Str, depth: Str, gain: Str, pixel: Str) -> Tex
     + pixel.pad_start(13)
 }
 
-// The tongue may go on past the side of the map, and be shallower there.
+// The tongue may go on past the side of the map, and be shallower there. This goes by the tempo,
+// since in a narrow range several columns share the one at the side.
 pub fn is_at_side(grid: Grid, crouch: Crouch) -> Bool {
-  crouch.column == 0 or crouch.column == grid.width - 1
+  crouch.tempo <= grid.slowest or crouch.tempo >= grid.fastest
 }
 
 // The line gives the crouch's own numbers, and says that it's the pixel (x,y). It's marked just
