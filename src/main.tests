@@ -60,6 +60,19 @@ test "nothing grows without a crouch, or against heavy friction" with scenarios 
   })
 }
 
+test "friction slows a swing that's left alone, and enough of it stops the swinging"
+    with scenarios {
+  with_tool(() => {
+    rest = "--rope 2.5 --width 2 --height 2"
+    expect run_command("square --friction 2 {rest}").stdout
+      .lines()[0]
+      .ends_with("Left alone, it swings there and back 16.3 times a minute.")
+    expect run_command("square --friction 10 {rest}").stdout
+      .lines()[0]
+      .ends_with("Left alone, it comes to rest without swinging.")
+  })
+}
+
 test "the default ranges follow the rope" with scenarios {
   with_tool(() => {
     rest = "--friction 0 --width 2 --height 2"
