@@ -1,5 +1,6 @@
 import ./chart
 import ./grid { Tempo }
+import ./reference
 import ./shape
 import ./svg
 
@@ -35,4 +36,21 @@ test "a map that ends short of a tongue's tip says so, however narrow it is" (
   expect crouches.size == 1
   expect text(sample_swing, grid, crouches).ends_with("(at the side of the map)\n")
   expect svg.poster(sample_swing, square, map, crouches).contains(" side</text>")
+}
+
+test "the swing that's described keeps time with the plain swing, when that's left alone" (
+  rope: u8,
+  friction: u8,
+) {
+  swing = Swing { rope: 0.1 + F64(rope) * F64(rope) / 700.0, friction: F64(friction) / 25.5 }
+  (_, passes) = reference.long_ride(swing, shape.parse("0 0\n1 0"), 10.0, 0.0)
+  swings_per_minute = passes * 10.0 / 2.0
+  said = if describe(swing).cut_text("there and back ").1 is some(rest) {
+    rest.cut(' ').0.to_float() else panic("not a number")
+  } else {
+    0.0
+  }
+
+  // The words are rounded to a tenth, and the ride counts whole passes for ten minutes.
+  expect said.is_near(swings_per_minute, 0.101)
 }
