@@ -9,9 +9,13 @@ pub const table_title = "The gentlest successful crouch in each tongue:"
 pub fn brief<D: Decimal>(number: D) -> Text { number.text().without_trailing_zeros() }
 
 pub fn describe(swing: Swing) -> Text {
-  swings = (swing.passes_per_minute() / 2.0).to_fixed(1)
-  "Rope {swing.rope} m, friction {swing.friction} per second. "
-    + "Left alone, it swings there and back {swings} times a minute."
+  coasting = if swing.coasting_swings_per_minute() is some(swings) {
+    "swings there and back {swings.to_fixed(1)} times a minute"
+  } else {
+    "comes to rest without swinging"
+  }
+
+  "Rope {swing.rope} m, friction {swing.friction} per second. Left alone, it {coasting}."
 }
 
 // Shows enough places that a small gain doesn't read as zero.

@@ -16,11 +16,17 @@ pub type Friction = F64 where 0.0 <= it <= 10.0, "has to be from 0 to 10 per sec
 
 pub data Swing { rope: Rope, friction: Friction }
 
-// Radians per second, with the rider standing still.
+// Radians per second, with the rider standing still and no friction.
 fn Swing.natural_rate(self) -> F64 { (gravity / @rope).sqrt() }
 
-// A pass is half a swing, from one side to the other.
+// A pass is half a swing, from one side to the other. This leaves friction out.
 pub fn Swing.passes_per_minute(self) -> F64 { 60.0 * @natural_rate() / pi }
+
+// How often it swings there and back when it's left alone, or none if friction stops it swinging.
+pub fn Swing.coasting_swings_per_minute(self) -> F64? {
+  squared_rate = gravity / @rope - @friction * @friction / 4.0
+  if squared_rate > 0.0 { 30.0 * squared_rate.sqrt() / pi } else { none }
+}
 
 // One number for each test motion: the swing let go from one side, and pushed from the bottom.
 data Both { released: F64, pushed: F64 }
