@@ -182,8 +182,25 @@ test "each ring is on its crouch's pixel, and a number beside it is that tongue'
   numbers = seen.all("text").filter(text => seen.frame.has(text.x(), text.y()))
   expect numbers.size > 5
   for number in numbers {
-    nearest = rings.find_min_by(ring => (ring.x() - number.x()).hypot(ring.y() - number.y()))
+    nearest = rings.find_min_by(ring => distance(ring, number))
     expect nearest is some(i) and number.words == "{crouches[i].growth.tongue}"
+  }
+}
+
+fn distance(a: viewer.Element, b: viewer.Element) -> F64 { (a.x() - b.x()).hypot(a.y() - b.y()) }
+
+test "with twenty tongues, each number is still nearest to its own ring" {
+  grid = Grid { slowest: 2, fastest: 47, deepest: 0.4, width: 801, height: 101 }
+  (swing, crouch_shape) = (Swing { rope: 2.0, friction: 0.0 }, shape.parse(square))
+  map = chart.calculate(swing, crouch_shape, grid)
+  crouches = tongues.gentlest(map)
+  seen = viewer.view(poster(swing, crouch_shape, map, crouches))
+  rings = seen.all("circle").filter(circle => circle.attribute("fill") == "none")
+  numbers = seen.all("text").filter(text => seen.frame.has(text.x(), text.y()))
+  expect numbers.size >= 10
+  for number in numbers {
+    nearest = rings.find_min_by(ring => distance(ring, number)) else panic("there are no rings")
+    expect number.words == "{crouches[nearest].growth.tongue}"
   }
 }
 
