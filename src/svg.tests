@@ -1,5 +1,6 @@
 import ./grid { meters, per_minute }
 import ./reference
+import ./swing { Growth }
 import ./viewer { Poster }
 
 // The text between the first `start` and the next `end`.
@@ -201,6 +202,41 @@ test "with twenty tongues, each number is still nearest to its own ring" {
   for number in numbers {
     nearest = rings.find_min_by(ring => distance(ring, number)) else panic("there are no rings")
     expect number.words == "{crouches[nearest].growth.tongue}"
+  }
+}
+
+test "wherever the crouches are, a number is clear of the rest, and a lone ring has one" (
+  places: List<(u8, u8)>,
+) {
+  // The pixels are about 5 wide and 12 high, and the crouches crowd into one of the corners.
+  grid = Grid { slowest: 900, fastest: 1000, deepest: 1, width: 160, height: 40 }
+  (first_column, first_row) = (each(0, 120), each(0, 28))
+  crouches = List.filled_by(min(places.size, 12), i => {
+    (column, row) = (first_column + Int(places[i].0) % 40, first_row + Int(places[i].1) % 12)
+    growth = Growth { tongue: i + 1, gain: 1.1 }
+    Crouch { row, column, tempo: grid.tempo(column), depth: grid.depth(row), growth }
+  })
+
+  still = shape.parse("0 0\n1 0")
+  map = chart.calculate(sample_swing, still, grid)
+  seen = viewer.view(poster(sample_swing, still, map, crouches))
+  circles = seen.all("circle").filter(circle => seen.frame.has(circle.x(), circle.y()))
+  rings = circles.filter(circle => circle.attribute("fill") == "none")
+  badges = circles.filter(circle => circle.attribute("fill") != "none")
+  numbers = seen.all("text").filter(text => seen.frame.has(text.x(), text.y()))
+  expect rings.size == crouches.size and numbers.size == badges.size
+  for i, badge in badges {
+    radius = badge.number("r")
+    nearest = rings.find_min_by(ring => distance(ring, badge)) else panic("there are no rings")
+    expect numbers[i].words == "{nearest + 1}"
+    expect circles.count(other => distance(other, badge) < radius + other.number("r")) == 1
+    expect seen.frame.has(badge.x() - radius, badge.y() - radius)
+    expect seen.frame.has(badge.x() + radius, badge.y() + radius)
+  }
+
+  for i, ring in rings {
+    is_lone = rings.count(other => distance(other, ring) < 80.0) == 1
+    if is_lone { expect numbers.any(number => number.words == "{i + 1}") }
   }
 }
 
