@@ -33,6 +33,7 @@
   narrow range, neighboring pixels can share one.
 - Gain is the factor on the swing's angle, and not on its height or energy.
 - The tongues' hues repeat after five.
+- On a crowded poster, a ring goes without its number if there's no clear place for it.
 - A picture replaces an existing file, but not the shape's file, even one given by `< file`, or the
   same run's other picture. Such a run is refused before it changes any existing file. If both
   pictures name one new file, it's left holding the poster.

@@ -123,22 +123,39 @@ fn badge(tongue: Int) -> Html {
     """
 }
 
-// Rings each reported pixel, and numbers it unless that would cover the number before.
+data Spot { x: F64, y: F64 }
+
+fn Spot.distance(self, other: Spot) -> F64 { (@x - other.x).hypot(@y - other.y) }
+
+// A place to the right or the left of a ring for its number, if there's one that's inside the
+// frame, clear of the other numbers, and plainly nearer to this ring than to any other.
+fn spot_for_badge(ring: Spot, rings: [Spot], badges: [Spot]) -> Spot? {
+  y = ring.y.clamp(F64(top + 13), F64(bottom - 13))
+  [Spot { x: ring.x + 22.0, y }, Spot { x: ring.x - 22.0, y }].first_where(spot => {
+    F64(left + 14) < spot.x < F64(left + frame_width - 14)
+      and badges.all(other => spot.distance(other) >= 24.0)
+      and rings.count(other => spot.distance(other) < 30.0) == 1
+  })
+}
+
+// Rings each reported pixel, and numbers it if there's room.
 fn markers(grid: Grid, crouches: [Crouch]) -> List<Html> {
-  var marks = List<Html>(), last_badge_x = F64.infinity()
-  for crouch in crouches {
-    x = x_at(grid, F64(crouch.column) / F64(grid.width - 1))
-    y = y_at(grid, F64(crouch.row) / F64(grid.height - 1))
-    color = css(palette.of_tongue(crouch.growth.tongue, 8))
+  rings = crouches.map(crouch => Spot {
+    x: x_at(grid, F64(crouch.column) / F64(grid.width - 1)),
+    y: y_at(grid, F64(crouch.row) / F64(grid.height - 1)),
+  })
+
+  var marks = List<Html>(), badges = List<Spot>()
+  for i, ring in rings {
+    tongue = crouches[i].growth.tongue
+    color = css(palette.of_tongue(tongue, 8))
     marks.push("""
-      <circle cx="{x.to_fixed(1)}" cy="{y.to_fixed(1)}" r="5" fill="none" stroke="{color}" stroke-width="2"/>
+      <circle cx="{ring.x.to_fixed(1)}" cy="{ring.y.to_fixed(1)}" r="5" fill="none" stroke="{color}" stroke-width="2"/>
       """)
-    if (last_badge_x - x).abs() < 24.0 { continue }
-    last_badge_x = x
-    badge_x = if x < F64(left + frame_width - 36) { x + 22.0 } else { x - 22.0 }
-    badge_y = y.clamp(F64(top + 13), F64(bottom - 13))
-    place = "{badge_x.to_fixed(1)} {badge_y.to_fixed(1)}"
-    marks.push("<g transform='translate({place})'>{badge(crouch.growth.tongue)}</g>\n")
+    spot = spot_for_badge(ring, rings, badges) else continue
+    badges.push(spot)
+    place = "{spot.x.to_fixed(1)} {spot.y.to_fixed(1)}"
+    marks.push("<g transform='translate({place})'>{badge(tongue)}</g>\n")
   }
 
   marks
