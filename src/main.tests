@@ -50,6 +50,20 @@ test "a tongue that's cut off is marked when several columns share the fastest t
   })
 }
 
+test "a huge gain doesn't run into the depth beside it" with scenarios {
+  with_tool(() => {
+    // Twenty well-timed bobs make one crouch.
+    bobs = List.filled_by(20, i => {
+      (start, down, up) = (2414 * i, 2414 * i + 1000, 2414 * (i + 1))
+      "{start} 0\n{down} 0\n{down} 1\n{up} 1\n{up} 0\n"
+    })
+
+    options = "--rope 1 --friction 0 --deepest 1 --slowest 2.45 --fastest 2.6 --width 30 --height 2"
+    line = run_command("- {options}", input: bobs.join("")).stdout.lines()[5]
+    expect line.words().list()[..3] == ["20", "2.475", "1.000000"]
+  })
+}
+
 test "nothing grows without a crouch, or against heavy friction" with scenarios {
   with_tool(() => {
     for arguments in ["still --friction 0", "square --friction 10"] {
