@@ -3,6 +3,7 @@ import ./grid { Tempo }
 import ./reference
 import ./shape
 import ./svg
+import ./swing { Growth }
 
 test percent {
   1.0000001 => "<0.001%"
@@ -53,4 +54,23 @@ test "the swing that's described keeps time with the plain swing, when that's le
 
   // The words are rounded to a tenth, and the ride counts whole passes for ten minutes.
   expect said.is_near(swings_per_minute, 0.101)
+}
+
+type Tongue = Int where 1 <= it <= 2000
+
+test "a crouch's line can be split into its five numbers, however large they are" (
+  grid: Grid,
+  tongue: Tongue,
+  doublings: u8,
+) {
+  (column, row) = (each(0, grid.width - 1), each(0, grid.height - 1))
+  growth = Growth { tongue, gain: 2.0.powi(Int(doublings)) }
+  crouch = Crouch { row, column, tempo: grid.tempo(column), depth: grid.depth(row), growth }
+  expect crouch_line(grid, crouch).words().list()[..5] == [
+    "{tongue}",
+    "{crouch.tempo}",
+    "{crouch.depth}",
+    percent(growth.gain),
+    "{column},{grid.height - 1 - row}",
+  ]
 }
