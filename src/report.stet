@@ -28,7 +28,8 @@ fn table_line(tongue: Str, tempo: Str, depth: Str, gain: Str, pixel: Str) -> Tex
   tongue.pad_start(6)
     + tempo.pad_start(14)
     + depth.pad_start(11)
-    + gain.pad_start(17)
+    + " "  // Only the gain can outgrow its column.
+    + gain.pad_start(16)
     + pixel.pad_start(13)
 }
 
@@ -44,7 +45,8 @@ pub spec fn names_pixel(line: [u8], grid: Grid, crouch: Crouch, x: Int, y: Int) 
   numbers = "{crouch.growth.tongue}".pad_start(6).bytes
     + "{crouch.tempo}".pad_start(14).bytes
     + "{crouch.depth}".pad_start(11).bytes
-    + percent(crouch.growth.gain).pad_start(17).bytes
+    + " ".bytes
+    + percent(crouch.growth.gain).pad_start(16).bytes
     + (signed_decimal(x) + [','] + signed_decimal(y)).pad_start(13, ' ')
   if grid.slowest < crouch.tempo < grid.fastest {
     line == numbers + "\n".bytes
