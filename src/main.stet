@@ -68,7 +68,7 @@ fn choose_grid(options: Options, swing: Swing) -> Grid {
   Grid { slowest, fastest, deepest, width: options.width, height: options.height }
 }
 
-// Where the shape was read from. A stream is a pipe or a terminal, but also a redirected file
+// A named file, or standard input. A stream is a pipe or a terminal, but also a redirected file
 // that's partly read already, or that's open for writing too.
 type Source = named(cli.File) | redirected(io.Stat) | stream
 
