@@ -1,25 +1,7 @@
 # Notes
 
 ## Open questions
-- **Is the rope measured to the seat, or to the rider?** The spec gives no rider's height, so the rope
-  is taken to reach the standing rider's center of mass, and a crouch makes it longer.
-- **What is the friction?** It's taken to be a drag in proportion to speed, given per second.
-- **What is one region?** It's taken to be one tongue: all the growing pixels at which the swing makes
-  the same number of passes per crouch. Some shapes pinch a tongue into islands, and a thin tongue
-  can break into specks. Those count as one region, with one reported crouch. The alternative is a
-  crouch for each island.
-- **How close is too close to call?** It's taken to mean that a pixel's center and corners disagree,
-  or that rounding could change the answer. So a reported crouch is deeper than the exact tip of its
-  tongue, and much deeper if the tongue is thin. For shapes/square.txt with rope 2.5 and friction
-  0.002, tongue 2 is reported at 0.219 m, and zooming in finds 0.135 m. The alternative is to call
-  each pixel by its center alone, which gives gentler crouches and almost no white.
-- **Should a tongue that's thinner than half a pixel always show?** It can slip between a pixel's
-  center and corners, so its white tail is dashed. Such a pixel is painted as not growing, which is
-  true of its own tempo and depth. On the default map of that shape and rope, it happens to about 140
-  pixels with no friction, and 1 with friction 0.02. The alternative is to search inside pixels.
-- **May one crouch be dozens of bobs?** It's taken to be a few moves. If a shape multiplies the swing
-  by billions in one cycle, as 22 well-timed bobs of a rope's length do, the allowance for rounding
-  paints it as too close to call, though it plainly grows. Calling it would need a tighter allowance.
+None.
 
 ## Rules that must always hold
 1. With no crouching, the swing is never shown gaining height.
@@ -28,8 +10,22 @@
 3. A pixel that's too close to the boundary to call has a color that no other pixel has.
 4. Each reported crouch is an actual pixel of its region, and none in that region is shallower.
 5. Every region in the picture is reported, once.
+6. An advised crouch doubles the swing within its printed time, for every listed rope, at every
+   mapped tempo of its band.
+7. No dependable pixel of its tongue is shallower, and "none" means that there is none.
+8. Asking for advice never changes the map or the gentlest crouches.
 
 ## Other rules
+- The rope reaches the standing rider's center of mass, and a crouch makes it longer.
+- Friction is a drag in proportion to speed, given per second.
+- A region is one tongue: all the growing pixels at which the swing makes the same number of passes
+  per crouch. Its islands and specks count as one region, with one reported crouch.
+- A pixel is too close to call if its center and corners disagree, or if rounding could change the
+  answer. So a reported crouch is deeper than its tongue's exact tip, and much deeper if it's thin.
+- A tongue that's thinner than half a pixel can slip between a pixel's center and corners. That pixel
+  is painted as not growing, which is true of its own tempo and depth.
+- One crouch is a few moves. A shape that multiplies the swing by billions in one cycle, as 22
+  well-timed bobs of a rope's length do, is painted as too close to call.
 - A pixel with no crouching is painted as not growing, even where a tongue's tip touches it.
 - A tongue with only too-close pixels has no region, and isn't reported.
 - The allowance for rounding grows with the square of the test motions' size, and of how far
@@ -45,3 +41,23 @@
 - A picture replaces an existing file, but not the shape's file, even one given by `< file`, or the
   same run's other picture. Such a run is refused before it changes any existing file. If both
   pictures name one new file, it's left holding the poster.
+
+### Advice
+- `--double-in` is a whole number of seconds from 1 to 3600. `--slip` is 0 to 25 percent, with at most
+  one decimal place. `--riders` is one to four ropes, each within `--rope`'s limits and no shorter
+  than the map's deepest crouch. Anything else, or either of those two without `--double-in`, even
+  `--slip 0`, is bad input that names the option and saves nothing.
+- Each rider has a map of their own rope, with the main map's shape, friction, tempos and depths.
+  Only `--rope` sets the default ranges and is painted.
+- A growing pixel's doubling time is 60 / tempo × ln 2 / ln gain seconds.
+- A pixel's band is the pixels of its row from the fastest mapped tempo at or below its own less the
+  slip, to the slowest at or above its own plus the slip. Where several columns share one of those
+  tempos, the band has them all, even with no slip.
+- A pixel is dependable if the map has both those tempos, and its whole band, on every rope's map, is
+  growing, in its tongue, and doubles in time. Its time is the longest of those doubling times.
+- Each tongue's shallowest dependable pixel is advised. Ties go to the least time, before rounding,
+  then the leftmost, then the lowest. The time is printed rounded up to a tenth.
+- Advice is marked as at the side of the map just when its band has the slowest or fastest tempo.
+- The poster draws each advised band as a bar, with its tempo marked, and repeats the report's advice
+  below the cards. A ring's number keeps clear of the bars. The PPM shows no advice.
+- If no pixel of the main map grows, nothing is added to the report or the poster.
