@@ -1,6 +1,8 @@
 import cli
 import io
 import system
+import ./advice { Advice, Goal, Seconds }
+import ./band { Slip }
 import ./chart { Chart }
 import ./grid { Depth, Grid, Side, Tempo, meters }
 import ./palette
@@ -15,15 +17,18 @@ import ./tongues { Crouch }
 // standard input, with a time and a level on each line. Level 0 is standing.
 data Options {
   shape: cli.FileOrDash,
-  rope: Rope,          // from the pivot to the standing rider's center of mass
-  friction: Friction,  // the share of its speed that drag takes per second, such as 0.02
-  svg: cli.File?,      // save the map as a labeled poster
-  ppm: cli.File?,      // save the bare map, with one pixel for each calculation
-  slowest: Tempo?,     // in crouches a minute (default: just past the fourth tongue)
-  fastest: Tempo?,     // in crouches a minute (default: just past the first tongue)
-  deepest: Depth?,     // the deepest crouch to try (default: a fifth of the rope)
-  width: Side = 801,   // how many tempos to try
-  height: Side = 501,  // how many depths to try
+  rope: Rope,           // from the pivot to the standing rider's center of mass
+  friction: Friction,   // the share of its speed that drag takes per second, such as 0.02
+  svg: cli.File?,       // save the map as a labeled poster
+  ppm: cli.File?,       // save the bare map, with one pixel for each calculation
+  slowest: Tempo?,      // in crouches a minute (default: just past the fourth tongue)
+  fastest: Tempo?,      // in crouches a minute (default: just past the first tongue)
+  deepest: Depth?,      // the deepest crouch to try (default: a fifth of the rope)
+  width: Side = 801,    // how many tempos to try
+  height: Side = 501,   // how many depths to try
+  double_in: Seconds?,  // advise a crouch in each tongue that doubles the swing this quickly
+  slip: Slip?,          // how far off tempo a visitor may be, either way (default: 0)
+  riders: Riders?,      // up to four more ropes that the advice has to suit, such as 2.4,2.6
 }
 
 Options is cli.Cli {
@@ -36,7 +41,26 @@ Options is cli.Cli {
   fastest as "--fastest TEMPO",
   deepest as "--deepest METERS",
   width as "--width PIXELS",
-  height as "--height PIXELS"
+  height as "--height PIXELS",
+  double_in as "--double-in SECONDS",
+  slip as "--slip PERCENT",
+  riders as "--riders METERS"
+}
+
+type Riders { ropes: List<Rope> }
+
+Riders is Shown {
+  fn text(self) -> Text { @ropes.map(rope => "{rope}").join(",") }
+}
+
+Riders is FromText {
+  misfit = "has to be one to four lengths from 0.1 to 100 meters, such as 2.4,2.6"
+
+  fn read(text: Str) -> Riders? {
+    var ropes = List<Rope>()
+    for length in text.split(',') { ropes.push(try Rope.of(try length.to_float())) }
+    if 1 <= ropes.size <= 4 { Riders { ropes } } else { none }
+  }
 }
 
 type Failure = bad_input(Text) | write_failed(Text)
@@ -66,6 +90,26 @@ fn choose_grid(options: Options, swing: Swing) -> Grid {
   }
 
   Grid { slowest, fastest, deepest, width: options.width, height: options.height }
+}
+
+fn goal_of(options: Options) -> Goal? {
+  Goal {
+    seconds: try options.double_in,
+    slip: options.slip else 0,
+    riders: options.riders?.ropes else [],
+  }
+}
+
+fn check_goal(options: Options, grid: Grid) {
+  if options.double_in is none {
+    if options.slip is not none { fail Failure.bad_input("--slip needs --double-in") }
+    if options.riders is not none { fail Failure.bad_input("--riders needs --double-in") }
+  }
+
+  if options.riders is some(riders) and riders.ropes.any(rope => rope < meters(grid.deepest)) {
+    deepest = report.brief(grid.deepest)
+    fail Failure.bad_input("--riders can't be shorter than the deepest crouch ({deepest} m)")
+  }
 }
 
 // A named file, or standard input. A stream is a pipe or a terminal, but also a redirected file
@@ -125,13 +169,22 @@ pub proof fn report_points_into_picture(map: Chart, picture: [u8], crouch: Crouc
   claim ppm.has_color(picture, map.grid, x, y, palette.of_pixel(:grows(crouch.growth)))
 }
 
+// There's no advice unless it was asked for, and the map has a tongue.
+fn advice_for(swing: Swing, shape: Shape, map: Chart, crouches: [Crouch], goal: Goal?) -> Advice? {
+  if crouches.is_empty() { return none }
+  advice.advise(swing, shape, map, crouches, try goal)
+}
+
 fn run(options: Options) {
   // The report and the pictures all come from one chart, for the rope and the friction asked for.
   claim if succeeds {
     any chart.calculate(swing, shape, grid) returned map {
       crouches = tongues.gentlest(map)
+      advised = advice_for(swing, shape, map, crouches, goal_of(options))
       identical(swing, Swing { rope: options.rope, friction: options.friction })
-        and io.printed() == report.text(swing, grid, crouches).bytes
+        and io.printed()
+          == report.text(swing, grid, crouches).bytes
+            + report.advice_text(swing, grid, advised).bytes
         and (if options.ppm is some(file) {
           any io.save(path, picture) returned _ {
             path == file.path() and ppm.is_picture_of(picture, map)
@@ -151,10 +204,12 @@ fn run(options: Options) {
 
   swing = Swing { rope: options.rope, friction: options.friction }
   grid = choose_grid(options, swing)
+  check_goal(options, grid)
   (shape, source) = read_shape(options.shape)
   check_names(options, source)
   map = chart.calculate(swing, shape, grid)
   crouches = tongues.gentlest(map)
+  advised = advice_for(swing, shape, map, crouches, goal_of(options))
 
   if options.svg is some(file) { save(file, svg.poster(swing, shape, map, crouches)) }
 
@@ -164,9 +219,8 @@ fn run(options: Options) {
     save(file, ppm.encode(map))
   }
 
-  io.with_stdout(add => add(report.text(swing, grid, crouches))) catch e {
-    fail Failure.write_failed("{e}")
-  }
+  text = report.text(swing, grid, crouches) + report.advice_text(swing, grid, advised)
+  io.with_stdout(add => add(text)) catch e { fail Failure.write_failed("{e}") }
 }
 
 fn main() -> u8 {

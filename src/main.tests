@@ -209,3 +209,184 @@ test "the SVG is saved beside the PPM" with scenarios {
     expect poster.contains("Rope 2.5 m, friction 0.05 per second.")
   })
 }
+
+const rise_quickly = "0 0\n0.7 1\n1 1\n1.25 0\n1.6 0\n"
+
+test "the README's example gets a crouch that three riders can follow" with scenarios {
+  with_tool(() => {
+    map = "- --rope 2.5 --friction 0.02"
+    result = run_command("{map} --double-in 20 --slip 2 --riders 2.4,2.6", input: rise_quickly)
+    stdout = """
+      Rope 2.5 m, friction 0.02 per second. Left alone, it swings there and back 18.9 times a minute.
+      Mapped 7.9 to 42 crouches a minute, up to 0.5 m deep, in 801 by 501 pixels.
+
+      The gentlest successful crouch in each tongue:
+      Tongue  Crouches/min  Depth (m)  Gain per crouch  Pixel (x,y)
+           1        37.678   0.035000           0.143%      748,465
+           2        18.600   0.168000           0.211%      410,332
+           3        12.198   0.360000           0.125%      208,140
+           4         9.106   0.415000           0.206%        68,85
+
+      To double the swing within 20 s, up to 2% off tempo (rope 2.5, 2.4, 2.6 m):
+      Tongue  Crouches/min  Depth (m)   Doubles in (s)  Pixel (x,y)
+           1        36.745   0.306000             20.0      736,194
+           2  none on this map
+           3  none on this map
+           4  none on this map
+
+      """
+    expect result == CommandResult { stdout }
+  })
+}
+
+test "with no slip and no riders, a pixel only has to double in time itself" with scenarios {
+  with_tool(() => {
+    map = "- --rope 2.5 --friction 0.02 --width 201 --height 51"
+    result = run_command("{map} --double-in 30", input: square)
+    stdout = """
+      Rope 2.5 m, friction 0.02 per second. Left alone, it swings there and back 18.9 times a minute.
+      Mapped 7.9 to 42 crouches a minute, up to 0.5 m deep, in 201 by 51 pixels.
+
+      The gentlest successful crouch in each tongue:
+      Tongue  Crouches/min  Depth (m)  Gain per crouch  Pixel (x,y)
+           1        37.678   0.050000           1.370%       187,45
+           3        12.404   0.150000           3.767%        54,35
+
+      To double the swing within 30 s, up to 0% off tempo (rope 2.5 m):
+      Tongue  Crouches/min  Depth (m)   Doubles in (s)  Pixel (x,y)
+           1        37.364   0.100000             26.4       186,40
+           3        12.300   0.290000             30.0        53,21
+
+      """
+    expect result == CommandResult { stdout }
+  })
+}
+
+test "a slip and a rider call for a deeper crouch" with scenarios {
+  with_tool(() => {
+    map = "- --rope 2.5 --friction 0.02 --width 201 --height 51"
+    result = run_command("{map} --double-in 30 --slip 0.5 --riders 2.45", input: square)
+    stdout = """
+      Rope 2.5 m, friction 0.02 per second. Left alone, it swings there and back 18.9 times a minute.
+      Mapped 7.9 to 42 crouches a minute, up to 0.5 m deep, in 201 by 51 pixels.
+
+      The gentlest successful crouch in each tongue:
+      Tongue  Crouches/min  Depth (m)  Gain per crouch  Pixel (x,y)
+           1        37.678   0.050000           1.370%       187,45
+           3        12.404   0.150000           3.767%        54,35
+
+      To double the swing within 30 s, up to 0.5% off tempo (rope 2.5, 2.45 m):
+      Tongue  Crouches/min  Depth (m)   Doubles in (s)  Pixel (x,y)
+           1        37.678   0.130000             28.4       187,37
+           3        12.198   0.400000             27.3        52,10
+
+      """
+    expect result == CommandResult { stdout }
+  })
+}
+
+test "advice is marked when its band reaches the side of the map" with scenarios {
+  with_tool(() => {
+    map = "- --rope 2.5 --friction 0.02 --slowest 34 --fastest 37.5 --width 36 --height 51"
+    result = run_command("{map} --double-in 20 --slip 2.5", input: rise_quickly)
+    stdout = """
+      Rope 2.5 m, friction 0.02 per second. Left alone, it swings there and back 18.9 times a minute.
+      Mapped 34 to 37.5 crouches a minute, up to 0.5 m deep, in 36 by 51 pixels.
+
+      The gentlest successful crouch in each tongue:
+      Tongue  Crouches/min  Depth (m)  Gain per crouch  Pixel (x,y)
+           1        37.500   0.060000           1.240%        35,44  (at the side of the map)
+
+      To double the swing within 20 s, up to 2.5% off tempo (rope 2.5 m):
+      Tongue  Crouches/min  Depth (m)   Doubles in (s)  Pixel (x,y)
+           1        36.567   0.290000             18.4        26,21  (at the side of the map)
+
+      """
+    expect result == CommandResult { stdout }
+  })
+}
+
+test "a rider who's too unlike the others leaves no advice" with scenarios {
+  with_tool(() => {
+    map = "- --rope 2.5 --friction 0.02 --width 101 --height 26"
+    result = run_command("{map} --double-in 20 --slip 2 --riders 1.8", input: rise_quickly)
+    stdout = """
+      Rope 2.5 m, friction 0.02 per second. Left alone, it swings there and back 18.9 times a minute.
+      Mapped 7.9 to 42 crouches a minute, up to 0.5 m deep, in 101 by 26 pixels.
+
+      The gentlest successful crouch in each tongue:
+      Tongue  Crouches/min  Depth (m)  Gain per crouch  Pixel (x,y)
+           1        37.364   0.100000           3.290%        93,20
+           2        18.215   0.400000           4.698%         50,5
+
+      To double the swing within 20 s, up to 2% off tempo (rope 2.5, 1.8 m):
+      Tongue  Crouches/min  Depth (m)   Doubles in (s)  Pixel (x,y)
+           1  none on this map
+           2  none on this map
+
+      """
+    expect result == CommandResult { stdout }
+  })
+}
+
+test "a map on which nothing grows gets no advice" with scenarios {
+  with_tool(() => {
+    map = "- --rope 2 --friction 0 --width 21 --height 6"
+    result = run_command("{map} --double-in 3600 --slip 1", input: "0 0\n1 0\n")
+    stdout = """
+      Rope 2 m, friction 0 per second. Left alone, it swings there and back 21.1 times a minute.
+      Mapped 8.8 to 47 crouches a minute, up to 0.4 m deep, in 21 by 6 pixels.
+
+      No pixel of this map clearly grows.
+
+      """
+    expect result == CommandResult { stdout }
+  })
+}
+
+test "the heading lists the ropes as they were given, with no trailing zeros" with scenarios {
+  with_tool(() => {
+    result = run_command("square {small} --double-in 100 --slip 10.0 --riders 100,2.50,0.5,2.5")
+    expect result.stdout.lines().has(
+      "To double the swing within 100 s, up to 10% off tempo (rope 2.5, 100, 2.5, 0.5, 2.5 m):"
+    )
+  })
+}
+
+test "a bad request for advice names its option, and saves nothing" with scenarios {
+  with_tool(() => {
+    rest = "square {small} --svg map.svg --ppm map.ppm"
+    expect run_command("{rest} --slip 2") == refusal("--slip needs --double-in")
+    expect run_command("{rest} --slip 0") == refusal("--slip needs --double-in")
+    expect run_command("{rest} --riders 2.4") == refusal("--riders needs --double-in")
+    expect run_command("{rest} --double-in 20 --riders 2.4,0.45")
+      == refusal("--riders can't be shorter than the deepest crouch (0.5 m)")
+    expect run_command("{rest} --double-in 20 --deepest 2.5 --riders 2.499999")
+      == refusal("--riders can't be shorter than the deepest crouch (2.5 m)")
+
+    for (option, values) in [
+      ("--double-in", "0 3601 -1 2.5 soon"),
+      ("--slip", "-0.1 25.1 0.25 2% nan"),
+      ("--riders", "0.09 100.1 -2 nan , 2.4, ,2.4 2.4,,2.6 2.4;2.6 2,2,2,2,2"),
+    ] {
+      for value in values.words().list() + [""] {
+        result = run_command("{rest} --deepest 0.01 --double-in 20 {option}={value}")
+        expect result.exit_code == 2 and result.stdout == ""
+        expect result.stderr.starts_with("pumping: {option}")
+      }
+    }
+
+    expect read_file("map.svg") is none and read_file_bytes("map.ppm") is none
+  })
+}
+
+test "asking for advice changes neither the PPM nor the gentlest crouches" with scenarios {
+  with_tool(() => {
+    plain = run_command("square {small} --ppm plain.ppm").stdout
+    for goal in ["1", "3600 --slip 25", "20 --slip 1 --riders 2.4,0.5,100"] {
+      advised = run_command("square {small} --ppm advised.ppm --double-in {goal}").stdout
+      expect advised.starts_with("{plain}\nTo double the swing within ")
+      expect saved_pixels("advised.ppm") == saved_pixels("plain.ppm")
+    }
+  })
+}

@@ -1,10 +1,13 @@
-// The table of gentlest crouches, and the wording that the pictures share with it.
+// The tables of gentlest crouches and of advice, and the wording that the pictures share with them.
+import ./advice { Advice, Answer, Goal }
 import ./grid { Grid }
 import ./swing { Swing }
 import ./tongues { Crouch }
 
 pub const no_growth_message = "No pixel of this map clearly grows."
 pub const table_title = "The gentlest successful crouch in each tongue:"
+pub const no_advice_message = "none on this map"
+pub const side_mark = "(at the side of the map)"
 
 pub fn brief<D: Decimal>(number: D) -> Text { number.text().without_trailing_zeros() }
 
@@ -65,7 +68,7 @@ pub fn crouch_line(grid: Grid, crouch: Crouch) -> Text {
     percent(crouch.growth.gain),
     "{crouch.column},{grid.from_top(crouch.row)}",
   )
-  line + if is_at_side(grid, crouch) { "  (at the side of the map)\n" } else { "\n" }
+  line + if is_at_side(grid, crouch) { "  {side_mark}\n" } else { "\n" }
 }
 
 // All that comes before the crouches.
@@ -87,5 +90,43 @@ pub fn text(swing: Swing, grid: Grid, crouches: [Crouch]) -> Text {
 
   var out = opening(swing, grid, not crouches.is_empty())
   for crouch in crouches { out.add(crouch_line(grid, crouch)) }
+  out
+}
+
+pub type Tenths = Decimal(1)
+
+pub fn rounded_up(seconds: F64) -> Tenths {
+  Tenths.from_float(seconds, :ceiling) else panic("an advised time is within the hour")
+}
+
+pub fn describe_goal(swing: Swing, goal: Goal) -> Text {
+  riders = goal.riders.map(rope => ", {rope}").join("")
+  "To double the swing within {goal.seconds} s, up to {brief(goal.slip)}% off tempo "
+    + "(rope {swing.rope}{riders} m):"
+}
+
+pub fn answer_line(grid: Grid, answer: Answer) -> Text {
+  beat = answer.beat else return "{answer.tongue}".pad_start(6) + "  {no_advice_message}\n"
+  line = table_line(
+    "{answer.tongue}",
+    "{beat.tempo}",
+    "{beat.depth}",
+    "{rounded_up(beat.seconds)}",
+    "{beat.column},{grid.from_top(beat.row)}",
+  )
+  line + if beat.band.is_at_side(grid) { "  {side_mark}\n" } else { "\n" }
+}
+
+// All that comes between the crouches and the answers.
+pub fn advice_opening(swing: Swing, goal: Goal) -> Text {
+  titles = table_line("Tongue", "Crouches/min", "Depth (m)", "Doubles in (s)", "Pixel (x,y)")
+  "\n{describe_goal(swing, goal)}\n{titles}\n"
+}
+
+// What follows the gentlest crouches.
+pub fn advice_text(swing: Swing, grid: Grid, advised: Advice?) -> Text {
+  advice = advised else return ""
+  var out = advice_opening(swing, advice.goal)
+  for answer in advice.answers { out.add(answer_line(grid, answer)) }
   out
 }

@@ -74,3 +74,11 @@ test "a crouch's line can be split into its five numbers, however large they are
     "{column},{grid.height - 1 - row}",
   ]
 }
+
+test rounded_up {
+  0.001              => 0.1
+  19.9               => 19.9
+  19.900000000000002 => 20.0
+  20.0               => 20.0
+  3599.91            => 3600.0
+}
