@@ -192,7 +192,8 @@ fn run(options: Options) {
         })
         and (if options.svg is some(file) {
           any io.save(path, picture) returned _ {
-            path == file.path() and picture == svg.poster(swing, shape, map, crouches).bytes
+            path == file.path()
+              and picture == svg.poster(swing, shape, map, crouches, advised).bytes
           }
         })
     }
@@ -211,7 +212,7 @@ fn run(options: Options) {
   crouches = tongues.gentlest(map)
   advised = advice_for(swing, shape, map, crouches, goal_of(options))
 
-  if options.svg is some(file) { save(file, svg.poster(swing, shape, map, crouches)) }
+  if options.svg is some(file) { save(file, svg.poster(swing, shape, map, crouches, advised)) }
 
   if options.ppm is some(file) {
     // Two names for a new file only turn out to be one when the poster has made it.

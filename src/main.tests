@@ -390,3 +390,39 @@ test "asking for advice changes neither the PPM nor the gentlest crouches" with 
     }
   })
 }
+
+// The poster's lines of words from the advice's heading down, each read from left to right.
+fn advice_on_poster(seen: viewer.Poster) -> List<Text> {
+  texts = seen.all("text")
+  heading = texts.first_where(text => text.words.starts_with("To double")) else return []
+  expect texts.all(text => not text.words.contains(" per crouch") or text.y() < heading.y() - 30.0)
+  expect texts.all(text => seen.all("svg")[0].area().has(text.x(), text.y() + 10.0))
+
+  var lines = Map<Int, List<Text>>()
+  for text in texts.filter(text => text.y() >= heading.y()).sorted_by(text => text.x()) {
+    lines.get_or_insert(text.y().round().to_int() else panic("no place"), []).push(text.words)
+  }
+
+  lines.entry_list().sorted_by(line => line.key).map(line => line.value.join(" "))
+}
+
+test "below its cards, the poster says just what the report's advice says" with scenarios {
+  with_tool(() => {
+    long = "2.4000000000000004"
+    for (options, lines) in [
+      ("--double-in 30", 4),
+      ("--double-in 20 --slip 2 --riders 2.4,2.6", 4),
+      ("--double-in 20 --slip 2.5 --slowest 34 --fastest 37.5", 3),
+      ("--double-in 60 --slowest 3 --deepest 2.5", 8),
+      ("--double-in 20 --riders {long},{long},{long},{long}", 5),
+      ("--double-in 20 --deepest 0.01", 0),
+    ] {
+      stdout = run_command("square {small} --slowest 10 {options} --svg map.svg").stdout
+      printed = stdout.split_text("\n\n").get(2) else ""
+      seen = advice_on_poster(viewer.view(read_file("map.svg") else panic("nothing was saved")))
+      expect seen.join(" ") == printed.words().list().join(" ")
+      expect seen.size >= lines and seen.all(line => line.size <= 110)
+      expect stdout.ends_with("map)\n") or not options.contains("37.5")
+    }
+  })
+}

@@ -1,5 +1,5 @@
 // The tables of gentlest crouches and of advice, and the wording that the pictures share with them.
-import ./advice { Advice, Answer, Goal }
+import ./advice { Advice, Answer, Beat, Goal }
 import ./grid { Grid }
 import ./swing { Swing }
 import ./tongues { Crouch }
@@ -105,21 +105,24 @@ pub fn describe_goal(swing: Swing, goal: Goal) -> Text {
     + "(rope {swing.rope}{riders} m):"
 }
 
+pub const beat_titles: [Text; 4] = ["Crouches/min", "Depth (m)", "Doubles in (s)", "Pixel (x,y)"]
+
+pub fn beat_cells(grid: Grid, beat: Beat) -> [Text; 4] {
+  pixel = "{beat.column},{grid.from_top(beat.row)}"
+  ["{beat.tempo}", "{beat.depth}", "{rounded_up(beat.seconds)}", pixel]
+}
+
 pub fn answer_line(grid: Grid, answer: Answer) -> Text {
   beat = answer.beat else return "{answer.tongue}".pad_start(6) + "  {no_advice_message}\n"
-  line = table_line(
-    "{answer.tongue}",
-    "{beat.tempo}",
-    "{beat.depth}",
-    "{rounded_up(beat.seconds)}",
-    "{beat.column},{grid.from_top(beat.row)}",
-  )
+  [tempo, depth, time, pixel] = beat_cells(grid, beat)
+  line = table_line("{answer.tongue}", tempo, depth, time, pixel)
   line + if beat.band.is_at_side(grid) { "  {side_mark}\n" } else { "\n" }
 }
 
 // All that comes between the crouches and the answers.
 pub fn advice_opening(swing: Swing, goal: Goal) -> Text {
-  titles = table_line("Tongue", "Crouches/min", "Depth (m)", "Doubles in (s)", "Pixel (x,y)")
+  [tempo, depth, time, pixel] = beat_titles
+  titles = table_line("Tongue", tempo, depth, time, pixel)
   "\n{describe_goal(swing, goal)}\n{titles}\n"
 }
 

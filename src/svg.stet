@@ -1,5 +1,6 @@
-// The chart as a poster, with axes, a key and the gentlest crouches.
+// The chart as a poster, with axes, a key, the gentlest crouches and any advice.
 import markup
+import ./advice { Advice, Answer }
 import ./chart { Chart }
 import ./grid { Grid }
 import ./palette { Color }
@@ -24,6 +25,9 @@ const cards_top = bottom + 112
 const cards_per_line = 4
 const card_width = 268
 const card_height = 72
+
+const answer_height = 30
+const longest_heading = 110  // characters
 
 fn css(color: Color) -> Text {
   "#{Int(color.red).hex(2)}{Int(color.green).hex(2)}{Int(color.blue).hex(2)}"
@@ -228,10 +232,60 @@ fn card(grid: Grid, crouch: Crouch, index: Int) -> Html {
     """
 }
 
-pub fn poster(swing: Swing, shape: Shape, chart: Chart, crouches: [Crouch]) -> Text {
+// The report's columns, each of which ends at a fixed place.
+fn table_cells(cells: [Text; 4]) -> List<Html> {
+  List.filled_by(4, i => "<text x='{160 + 140 * i}' y='5' text-anchor='end'>{cells[i]}</text>")
+}
+
+fn answer_cells(grid: Grid, answer: Answer) -> Html {
+  beat = answer.beat else return "<text x='70' y='5'>{report.no_advice_message}</text>"
+  mark: Html = if beat.band.is_at_side(grid) {
+    "<text x='610' y='5'>{report.side_mark}</text>"
+  } else {
+    ""
+  }
+
+  "<g font-size='16' fill='#f2f5fb'>{table_cells(report.beat_cells(grid, beat))}</g>{mark}"
+}
+
+// What was asked, and each tongue's answer, from `y` down. Returns the y below them too.
+fn advice_table(swing: Swing, grid: Grid, advice: Advice, y: Int) -> (List<Html>, Int) {
+  asked = report.describe_goal(swing, advice.goal)
+  split = if asked.size > longest_heading { asked.find('(') } else { none }
+  lines: List<Text> = if split is some(at) { [asked[..at].trim(), asked[at..]] } else { [asked] }
+  var parts = List.filled_by(lines.size, i => heading(left, y + 20 + 22 * i, lines[i]))
+  var line_y = y + 22 * (lines.size + 1)
+  parts.push("""
+    <g transform="translate({left + 11} {line_y})" font-size="12" fill="#8794b3">
+      <text x="-11" y="5">Tongue</text>{table_cells(report.beat_titles)}
+    </g>
+
+    """)
+  for answer in advice.answers {
+    line_y += answer_height
+    cells: Html = "{badge(answer.tongue)}{answer_cells(grid, answer)}"
+    parts.push("<g transform='translate({left + 11} {line_y})'>{cells}</g>\n")
+  }
+
+  (parts, line_y + answer_height + 6)
+}
+
+pub fn poster(
+  swing: Swing,
+  shape: Shape,
+  chart: Chart,
+  crouches: [Crouch],
+  advised: Advice? = none,
+) -> Text {
   cards = List.filled_by(crouches.size, index => card(chart.grid, crouches[index], index))
   summary = if crouches.is_empty() { report.no_growth_message } else { report.table_title }
-  page_height = cards_top + card_height * crouches.size.ceil_div(cards_per_line)
+  cards_bottom = cards_top + card_height * crouches.size.ceil_div(cards_per_line)
+  (answers, page_height) = if advised is some(advice) {
+    advice_table(swing, chart.grid, advice, cards_bottom)
+  } else {
+    (List<Html>(), cards_bottom)
+  }
+
   page: Html = """
     <svg xmlns="http://www.w3.org/2000/svg" width="{page_width}" height="{page_height}"
       viewBox="0 0 {page_width} {page_height}" font-family="Helvetica, Arial, sans-serif"
@@ -246,7 +300,7 @@ pub fn poster(swing: Swing, shape: Shape, chart: Chart, crouches: [Crouch]) -> T
     {shape_panel(shape)}
     {key(crouches)}
     {heading(left, cards_top - 28, summary)}
-    {cards}
+    {cards}{answers}
     </svg>
 
     """
