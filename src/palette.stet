@@ -6,6 +6,9 @@ pub data Color { red: u8, green: u8, blue: u8 }
 pub const no_growth = Color { red: 16, green: 23, blue: 42 }
 pub const too_close = Color { red: 255, green: 255, blue: 255 }
 
+// For the poster's bars. No pixel has it.
+pub const advice = Color { red: 0, green: 240, blue: 255 }
+
 // The gain per crouch, in percent, at which each shade begins.
 pub const shade_starts = [0, 1, 2, 4, 7, 11, 16, 24, 36, 60]
 

@@ -19,3 +19,7 @@ test "the three answers are far enough apart in color to tell by eye" {
   expect distance(no_growth, too_close) > 100
   expect distance(growing, no_growth) > 100 and distance(growing, too_close) > 100
 }
+
+test "advice has a color that's far from any pixel's" {
+  expect distance(advice, each(no_growth, too_close, of_tongue(each(1..=5), each(0..10)))) > 100
+}

@@ -1,6 +1,6 @@
 // The chart as a poster, with axes, a key, the gentlest crouches and any advice.
 import markup
-import ./advice { Advice, Answer }
+import ./advice { Advice, Answer, Beat }
 import ./chart { Chart }
 import ./grid { Grid }
 import ./palette { Color }
@@ -131,32 +131,79 @@ data Spot { x: F64, y: F64 }
 
 fn Spot.distance(self, other: Spot) -> F64 { (@x - other.x).hypot(@y - other.y) }
 
-// A place to the right or the left of a ring for its number, if there's one that's inside the
-// frame, clear of the other numbers, and plainly nearer to this ring than to any other.
-fn spot_for_badge(ring: Spot, rings: [Spot], badges: [Spot]) -> Spot? {
+// An advised band, from the outer edge of its first pixel to that of its last, and its own pixel.
+data Bar { from: F64, to: F64, advised: Spot }
+
+fn bar_of(grid: Grid, beat: Beat) -> Bar {
+  last_column = F64(grid.width - 1)
+  Bar {
+    from: x_at(grid, (F64(beat.band.first) - 0.5) / last_column),
+    to: x_at(grid, (F64(beat.band.last) + 0.5) / last_column),
+    advised: Spot {
+      x: x_at(grid, F64(beat.column) / last_column),
+      y: y_at(grid, F64(beat.row) / F64(grid.height - 1)),
+    },
+  }
+}
+
+// The upright ends and the arrowhead show even a band that's thinner than a line, and the dark
+// outline sets it off from the bright shades.
+fn Bar.drawing(self) -> Html {
+  (from, to, x) = (@from.to_fixed(1), @to.to_fixed(1), @advised.x.to_fixed(1))
+  strokes: Html = """
+    <line x1="{from}" x2="{to}"/><line x1="{from}" x2="{from}" y1="-5" y2="5"/><line x1="{to}" x2="{to}" y1="-5" y2="5"/>
+    """
+  color = css(palette.advice)
+  """
+    <g transform="translate(0 {@advised.y.to_fixed(1)})" stroke-linecap="square">
+      <g stroke="#090d19" stroke-width="7">{strokes}</g>
+      <g stroke="{color}" stroke-width="4">{strokes}</g>
+      <polygon points="{x},-3 {(@advised.x - 7.0).to_fixed(1)},-17 {(@advised.x + 7.0).to_fixed(1)},-17"
+        fill="{color}" stroke="#090d19" stroke-width="1.5"/>
+    </g>
+
+    """
+}
+
+// Whether a number at this spot would cover some of the bar, its ends or its arrowhead.
+fn Bar.is_under(self, spot: Spot) -> Bool {
+  @from - 20.0 < spot.x < @to + 20.0 and @advised.y - 30.0 < spot.y < @advised.y + 20.0
+}
+
+// A place to the right or the left of a ring for its number, or below it if a bar is in the way.
+// It's inside the frame, clear of the bars and the other numbers, and plainly nearer to this ring
+// than to any other.
+fn spot_for_badge(ring: Spot, rings: [Spot], badges: [Spot], bars: [Bar]) -> Spot? {
   y = ring.y.clamp(F64(top + 13), F64(bottom - 13))
-  [Spot { x: ring.x + 22.0, y }, Spot { x: ring.x - 22.0, y }].first_where(spot => {
+  var spots: List<Spot> = [Spot { x: ring.x + 22.0, y }, Spot { x: ring.x - 22.0, y }]
+  if spots.any(spot => bars.any(bar => bar.is_under(spot))) and y + 22.0 <= F64(bottom - 13) {
+    x = ring.x.clamp(F64(left + 15), F64(left + frame_width - 15))
+    spots.push(Spot { x, y: ring.y + 22.0 })
+  }
+
+  spots.first_where(spot => {
     F64(left + 14) < spot.x < F64(left + frame_width - 14)
+      and bars.all(bar => not bar.is_under(spot))
       and badges.all(other => spot.distance(other) >= 24.0)
       and rings.count(other => spot.distance(other) < 30.0) == 1
   })
 }
 
-// Rings each reported pixel, and numbers it if there's room.
-fn markers(grid: Grid, crouches: [Crouch]) -> List<Html> {
+// Draws the bars, and then rings each reported pixel, and numbers it if there's room.
+fn markers(grid: Grid, crouches: [Crouch], bars: [Bar]) -> List<Html> {
   rings = crouches.map(crouch => Spot {
     x: x_at(grid, F64(crouch.column) / F64(grid.width - 1)),
     y: y_at(grid, F64(crouch.row) / F64(grid.height - 1)),
   })
 
-  var marks = List<Html>(), badges = List<Spot>()
+  var marks = bars.map(bar => bar.drawing()), badges = List<Spot>()
   for i, ring in rings {
     tongue = crouches[i].growth.tongue
     color = css(palette.of_tongue(tongue, 8))
     marks.push("""
       <circle cx="{ring.x.to_fixed(1)}" cy="{ring.y.to_fixed(1)}" r="5" fill="none" stroke="{color}" stroke-width="2"/>
       """)
-    spot = spot_for_badge(ring, rings, badges) else continue
+    spot = spot_for_badge(ring, rings, badges, bars) else continue
     badges.push(spot)
     place = "{spot.x.to_fixed(1)} {spot.y.to_fixed(1)}"
     marks.push("<g transform='translate({place})'>{badge(tongue)}</g>\n")
@@ -215,6 +262,16 @@ fn key(crouches: [Crouch]) -> List<Html> {
   }
 
   parts
+}
+
+fn bar_key() -> Html {
+  (x, y) = (F64(panel_left), top + 440)
+  """
+    {Bar { from: x + 2.0, to: x + 42.0, advised: Spot { x: x + 22.0, y: F64(y) } }.drawing()}
+    <text x="{panel_left + 56}" y="{y}">Advised crouch</text>
+    <text x="{panel_left}" y="{y + 26}" font-size="12">Aim for the arrow's tempo.</text>
+    <text x="{panel_left}" y="{y + 42}" font-size="12">The bar allows for being off tempo.</text>
+    """
 }
 
 fn card(grid: Grid, crouch: Crouch, index: Int) -> Html {
@@ -286,6 +343,9 @@ pub fn poster(
     (List<Html>(), cards_bottom)
   }
 
+  beats = advised.map(advice => advice.answers.filter_map(answer => answer.beat)) else []
+  bars = beats.map(beat => bar_of(chart.grid, beat))
+  bar_entry: Html = if bars.is_empty() { "" } else { bar_key() }
   page: Html = """
     <svg xmlns="http://www.w3.org/2000/svg" width="{page_width}" height="{page_height}"
       viewBox="0 0 {page_width} {page_height}" font-family="Helvetica, Arial, sans-serif"
@@ -296,9 +356,9 @@ pub fn poster(
     <text x="{left}" y="78" font-size="15">{report.describe(swing)}</text>
     {pixels(chart)}
     {axes(chart.grid)}
-    {markers(chart.grid, crouches)}
+    {markers(chart.grid, crouches, bars)}
     {shape_panel(shape)}
-    {key(crouches)}
+    {key(crouches)}{bar_entry}
     {heading(left, cards_top - 28, summary)}
     {cards}{answers}
     </svg>

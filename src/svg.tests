@@ -1,3 +1,5 @@
+import ./advice { Goal }
+import ./band { Band }
 import ./grid { meters, per_minute }
 import ./reference
 import ./swing { Growth }
@@ -271,4 +273,92 @@ test "a poster says that nothing grows just when that's so" {
   (text, grows) = each((square, true), ("0 0\n1 0", false))
   (_, _, seen) = draw(shape.parse(text), crowded)
   expect seen.all("text").any(each => each.words == "No pixel of this map clearly grows.") != grows
+}
+
+// Each arrowhead that's drawn, with the x and the y of its point.
+fn arrows(seen: Poster) -> List<(viewer.Element, F64, F64)> {
+  seen.all("polygon").map(arrow => {
+    [x, y, ..] = viewer.numbers(arrow.attribute("points")) else panic("it has no points")
+    (arrow, arrow.left + x, arrow.top + y)
+  })
+}
+
+test "each advised band is a bar across its own pixels, with an arrow at the advised tempo" {
+  crouch_shape = shape.parse("0 0\n1 1\n1 0")
+  grid = Grid { slowest: 14, fastest: 48, deepest: 1.5, width: each(120, 1000), height: 16 }
+  (map, crouches, plain) = draw(crouch_shape, grid)
+  goal = Goal { seconds: 15, slip: each(0, 1.5), riders: [2.1] }
+  advised = advice.advise(sample_swing, crouch_shape, map, crouches, goal)
+  seen = viewer.view(poster(sample_swing, crouch_shape, map, crouches, advised))
+  beats = advised.answers.filter_map(answer => answer.beat)
+
+  // The last arrow is the key's.
+  expect beats.size == 2 and arrows(seen).size == 3 and arrows(plain).is_empty()
+  expect seen.text("Advised crouch").y().is_near(arrows(seen)[2].2, 10.0)
+  half = seen.frame.width / F64(grid.width) / 2.0
+  for i, beat in beats {
+    (x, y) = middle(seen, grid, beat.row, beat.column)
+    (arrow, arrow_x, arrow_y) = arrows(seen)[i]
+    expect arrow_x.is_near(x, 0.06) and y - 4.0 < arrow_y < y
+    expect arrow.attribute("fill") == css(palette.advice)
+
+    from = middle(seen, grid, beat.row, beat.band.first).0 - half
+    to = middle(seen, grid, beat.row, beat.band.last).0 + half
+    lines = seen.all("line").filter(line => line.y().is_near(y, 0.06))
+    expect lines.any(line => {
+      line.number("x1").is_near(from, 0.06) and line.number("x2").is_near(to, 0.06)
+    })
+  }
+
+  // The map and its rings are as they were.
+  expect seen.patches == plain.patches
+  expect seen.all("circle").filter(circle => circle.attribute("fill") == "none")
+    == plain.all("circle").filter(circle => circle.attribute("fill") == "none")
+}
+
+test "wherever a bar is, no number covers it, and a ring with room below it keeps its number" (
+  place: (u8, u8),
+  rise: u8,
+  shift: u8,
+  reach: (u8, u8),
+) {
+  // The pixels are about 3 wide and 2 high.
+  grid = Grid { slowest: 900, fastest: 1000, deepest: 1, width: 256, height: 256 }
+  (column, row) = (Int(place.0), Int(place.1))
+  growth = Growth { tongue: 1, gain: 1.1 }
+  crouch = Crouch { row, column, tempo: grid.tempo(column), depth: grid.depth(row), growth }
+  advised = (column + Int(shift) % 21 - 10).clamp(0, 255)
+  beat = Beat {
+    row: min(row + Int(rise) % 16, 255),
+    column: advised,
+    tempo: crouch.tempo,
+    depth: crouch.depth,
+    band: Band {
+      first: max(advised - Int(reach.0) % 20, 0),
+      last: min(advised + Int(reach.1) % 20, 255),
+    },
+    seconds: 1.0,
+  }
+
+  drawn: Html = "{markers(grid, [crouch], [bar_of(grid, beat)])}"
+  still =
+    chart.calculate(sample_swing, shape.parse("0 0\n1 0"), Grid { ..grid, width: 2, height: 2 })
+  page: Html = "<svg width='9' height='9' viewBox='0 0 9 9'>{pixels(still)}{drawn}</svg>"
+  seen = viewer.view(page.xml())
+  badges = seen.all("circle").filter(circle => circle.attribute("fill") != "none")
+  expect badges.size == 1 or row < 20
+  for badge in badges {
+    (x, y, radius) = (badge.x(), badge.y(), badge.number("r"))
+    expect seen.frame.has(x - radius, y - radius) and seen.frame.has(x + radius, y + radius)
+    for line in seen.all("line") {
+      near_x = x.clamp(line.number("x1"), line.number("x2"))
+      near_y = y.clamp(line.y() + line.number("y1"), line.y() + line.number("y2"))
+      expect (x - near_x).hypot(y - near_y) > radius + 3.0
+    }
+
+    (arrow, _, _) = arrows(seen)[0]
+    for corner in viewer.numbers(arrow.attribute("points")).chunks(2) {
+      expect (x - corner[0]).hypot(y - arrow.top - corner[1]) > radius
+    }
+  }
 }
