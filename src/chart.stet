@@ -74,8 +74,8 @@ fn pixel_row(
   row: Int,
   corners: [List<Verdict>],
 ) -> List<Verdict> {
-  proved require 0 <= row < grid.height and corners.size == grid.height + 1
-  proved require every edge in 0..=grid.height {
+  require 0 <= row < grid.height and corners.size == grid.height + 1
+  spec has_true_corners = every edge in 0..=grid.height {
     corners[edge].size == grid.width + 1 and every at in 0..=grid.width {
       identical(corners[edge][at], corner_verdict(swing, shape, grid, edge, at))
     }
@@ -86,7 +86,7 @@ fn pixel_row(
     every pixel in result { pixel is :no_growth }
   }
 
-  claim if grid.depth(row) > 0 and not shape.is_still() {
+  claim if has_true_corners and grid.depth(row) > 0 and not shape.is_still() {
     every column in 0..grid.width {
       is_rightly_called(result[column], swing, shape, grid, row, column)
     }

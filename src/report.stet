@@ -1,5 +1,6 @@
 // The tables of gentlest crouches and of advice, and the wording that the pictures share with them.
 import ./advice { Advice, Answer, Beat, Goal }
+import ./chart { Chart }
 import ./grid { Grid }
 import ./swing { Swing }
 import ./tongues { Crouch }
@@ -96,7 +97,21 @@ pub fn text(swing: Swing, grid: Grid, crouches: [Crouch]) -> Text {
 pub type Tenths = Decimal(1)
 
 pub fn rounded_up(seconds: F64) -> Tenths {
-  Tenths.from_float(seconds, :ceiling) else panic("an advised time is within the hour")
+  require seconds <= 3600.0
+  claim seconds <= F64(result.units) / 10.0
+  claim result.units == 0 or F64(result.units - 1) / 10.0 < seconds
+
+  // Multiplying by ten could round the wrong way, so this searches the hour's tenths.
+  Tenths.units(36_000.partition_point(tenths => F64(tenths) / 10.0 < seconds))
+}
+
+// A band that doubles within its beat's time also does within the time that's printed.
+pub proof fn printed_time_is_enough(map: Chart, riders: [Chart], tongue: Int, beat: Beat) {
+  require beat.seconds <= 3600.0
+  require advice.works_within(map, riders, beat.row, beat.band, tongue, beat.seconds)
+
+  spec printed = F64(rounded_up(beat.seconds).units) / 10.0
+  claim advice.works_within(map, riders, beat.row, beat.band, tongue, printed)
 }
 
 pub fn describe_goal(swing: Swing, goal: Goal) -> Text {
@@ -112,7 +127,30 @@ pub fn beat_cells(grid: Grid, beat: Beat) -> [Text; 4] {
   ["{beat.tempo}", "{beat.depth}", "{rounded_up(beat.seconds)}", pixel]
 }
 
+// The line gives the beat's own numbers, its time rounded up, and its pixel from the top left. It's
+// marked just when the map has no tempo that's slower than its band, or none that's faster.
+spec fn gives_beat(line: [u8], grid: Grid, tongue: Int, beat: Beat) -> Bool {
+  pixel = signed_decimal(beat.column) + [','] + signed_decimal(grid.height - 1 - beat.row)
+  numbers = "{tongue}".pad_start(6).bytes
+    + "{beat.tempo}".pad_start(14).bytes
+    + "{beat.depth}".pad_start(11).bytes
+    + " ".bytes
+    + "{rounded_up(beat.seconds)}".pad_start(16).bytes
+    + pixel.pad_start(13, ' ')
+  if grid.slowest < grid.tempo(beat.band.first) and grid.tempo(beat.band.last) < grid.fastest {
+    line == numbers + "\n".bytes
+  } else {
+    line == numbers + "  (at the side of the map)\n".bytes
+  }
+}
+
 pub fn answer_line(grid: Grid, answer: Answer) -> Text {
+  claim if answer.beat is some(beat) {
+    gives_beat(result, grid, answer.tongue, beat)
+  } else {
+    result.bytes == "{answer.tongue}".pad_start(6).bytes + "  none on this map\n".bytes
+  }
+
   beat = answer.beat else return "{answer.tongue}".pad_start(6) + "  {no_advice_message}\n"
   [tempo, depth, time, pixel] = beat_cells(grid, beat)
   line = table_line("{answer.tongue}", tempo, depth, time, pixel)
@@ -128,6 +166,15 @@ pub fn advice_opening(swing: Swing, goal: Goal) -> Text {
 
 // What follows the gentlest crouches.
 pub fn advice_text(swing: Swing, grid: Grid, advised: Advice?) -> Text {
+  // Each answer has one line, in order. Without advice, the report has nothing more.
+  claim if advised is some(advice) {
+    result.bytes
+      == advice_opening(swing, advice.goal).bytes
+        + advice.answers.flat_map(answer => answer_line(grid, answer).bytes)
+  } else {
+    result.is_empty()
+  }
+
   advice = advised else return ""
   var out = advice_opening(swing, advice.goal)
   for answer in advice.answers { out.add(answer_line(grid, answer)) }
