@@ -9,7 +9,7 @@ ROPE, SLOWEST, FASTEST, DEEPEST, WIDTH, HEIGHT = 2.0, 6.0, 48.0, 1.0, 400, 101
 NO_GROWTH, TOO_CLOSE = bytes([16, 23, 42]), bytes([255, 255, 255])
 
 
-def gain(friction, tempo, depth):
+def gain(friction, tempo, depth, rope=ROPE):
     """The larger eigenvalue's size. Each half of the cycle is a damped pendulum of fixed length."""
     half = 30 / tempo
 
@@ -20,7 +20,7 @@ def gain(friction, tempo, depth):
         lean = friction / 2 * sin
         return cos + lean, sin / length**2, -9.80665 * length * sin, cos - lean
 
-    a, b = hold(ROPE), hold(ROPE + depth)
+    a, b = hold(rope), hold(rope + depth)
     trace = a[0] * b[0] + a[1] * b[2] + a[2] * b[1] + a[3] * b[3]
     determinant = math.exp(-2 * friction * half)
     if trace**2 < 4 * determinant:
@@ -69,5 +69,34 @@ def check(friction):
         assert float(depth) == min(pixels.values())[0]
 
 
+def check_advice(friction, seconds, slip, riders):
+    """An advised crouch doubles in its printed time, from its tempo less the slip to that plus it."""
+    arguments = (
+        f"- --rope {ROPE} --friction {friction} --slowest {SLOWEST} --fastest {FASTEST} "
+        f"--deepest {DEEPEST} --width {WIDTH} --height {HEIGHT} "
+        f"--double-in {seconds} --slip {slip} --riders {','.join(map(str, riders))}"
+    )
+    report = subprocess.check_output(
+        [os.environ["PROGRAM"], *arguments.split()], input="0 0\n0 1\n1 1\n1 0\n2 0\n", text=True
+    )
+    lines = report.split("\n\n")[2].splitlines()[2:]
+    advised = [line.split() for line in lines if "none" not in line]
+    assert 2 <= len(advised) < len(lines)
+    tempos = [round(SLOWEST * (FASTEST / SLOWEST) ** (x / (WIDTH - 1)), 3) for x in range(WIDTH)]
+    for _, tempo, depth, time, *_ in advised:
+        low = max(t for t in tempos if t <= float(tempo) * (1 - slip / 100))
+        high = min(t for t in tempos if t >= float(tempo) * (1 + slip / 100))
+        gains = [
+            (t, gain(friction, t, float(depth), rope))
+            for t in tempos
+            if low <= t <= high
+            for rope in [ROPE, *riders]
+        ]
+        assert float(time) <= seconds
+        assert all(g ** (float(time) * t / 60) >= 2 for t, g in gains)
+        assert any(g ** ((float(time) - 0.1) * t / 60) < 2 for t, g in gains)
+
+
 check(friction=0.0)
 check(friction=0.02)
+check_advice(friction=0.02, seconds=40, slip=1.5, riders=[1.95, 2.05])
