@@ -47,6 +47,7 @@ None.
   one decimal place. `--riders` is one to four ropes, each within `--rope`'s limits and no shorter
   than the map's deepest crouch. Anything else, or either of those two without `--double-in`, even
   `--slip 0`, is bad input that names the option and saves nothing.
+- A slip goes by its value, as a tempo does, so `2.50` is taken as 2.5.
 - Each rider has a map of their own rope, with the main map's shape, friction, tempos and depths.
   Only `--rope` sets the default ranges and is painted.
 - A growing pixel's doubling time is 60 / tempo × ln 2 / ln gain seconds.
@@ -59,5 +60,6 @@ None.
   then the leftmost, then the lowest. The time is printed rounded up to a tenth.
 - Advice is marked as at the side of the map just when its band has the slowest or fastest tempo.
 - The poster draws each advised band as a bar, with its tempo marked, and repeats the report's advice
-  below the cards. A ring's number keeps clear of the bars. The PPM shows no advice.
+  below the cards. A ring's number keeps clear of the bars, so it may move or be left out. The PPM
+  shows no advice.
 - If no pixel of the main map grows, nothing is added to the report or the poster.
