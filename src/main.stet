@@ -171,6 +171,12 @@ pub proof fn report_points_into_picture(map: Chart, picture: [u8], crouch: Crouc
 
 // There's no advice unless it was asked for, and the map has a tongue.
 fn advice_for(swing: Swing, shape: Shape, map: Chart, crouches: [Crouch], goal: Goal?) -> Advice? {
+  claim if goal is some(asked) and crouches.size > 0 {
+    result is some(given) and identical(given, advice.advise(swing, shape, map, crouches, asked))
+  } else {
+    result is none
+  }
+
   if crouches.is_empty() { return none }
   advice.advise(swing, shape, map, crouches, try goal)
 }
