@@ -1,7 +1,9 @@
 # Notes
 
 ## Open questions
-None.
+1. What color should "too close to call" be on paper? On the screen it's white, and `--paper` gives
+   white to the pixels that don't grow. The ticket doesn't say, but rule 3 needs the two to differ,
+   so for now it's a middle gray, in both pictures and in the key.
 
 ## Rules that must always hold
 1. With no crouching, the swing is never shown gaining height.
@@ -14,6 +16,10 @@ None.
    mapped tempo of its band.
 7. No dependable pixel of its tongue is shallower, and "none" means that there is none.
 8. Asking for advice never changes the map or the gentlest crouches.
+9. With `--paper`, wherever the map says that the swing doesn't grow, it's pure white, in both
+   pictures.
+10. `--paper` never changes the report, and the screen's pictures owe nothing to it: without it,
+    both are byte for byte what they were before it was added.
 
 ## Other rules
 - The rope reaches the standing rider's center of mass, and a crouch makes it longer.
@@ -63,3 +69,10 @@ None.
   below the cards. A ring's number keeps clear of the bars, so it may move or be left out. The PPM
   shows no advice.
 - If no pixel of the main map grows, nothing is added to the report or the poster.
+
+### Paper
+- `--paper` applies to every picture that the run saves. With neither `--svg` nor `--ppm`, it's bad
+  input that names `--paper`. That's found after any other bad option, and before the shape is read.
+- Growing pixels have the screen's colors. The poster has the screen's size, layout and words.
+- The poster's page is pure white, and its words, axes, frame and drawing of one crouch are dark.
+- A ring is dark, and not in its tongue's hue. Numbers and bars keep their colors, in a dark outline.
