@@ -5,7 +5,7 @@ import ./advice { Advice, Goal, Seconds }
 import ./band { Slip }
 import ./chart { Chart }
 import ./grid { Depth, Grid, Side, Tempo, meters }
-import ./palette
+import ./palette { Medium }
 import ./ppm
 import ./report
 import ./shape { Shape }
@@ -159,14 +159,14 @@ fn save(file: cli.File, picture: [u8]) {
 }
 
 // The pixel (x,y) that the report gives for a crouch has that crouch's color in the saved PPM.
-pub proof fn report_points_into_picture(map: Chart, picture: [u8], crouch: Crouch) {
-  require ppm.is_picture_of(picture, map) and tongues.is_pixel_of(map, crouch)
+pub proof fn report_points_into_picture(map: Chart, medium: Medium, picture: [u8], crouch: Crouch) {
+  require ppm.is_picture_of(picture, map, medium) and tongues.is_pixel_of(map, crouch)
 
   spec x = crouch.column
   spec y = map.grid.height - 1 - crouch.row
   claim 0 <= x < map.grid.width and 0 <= y < map.grid.height
   claim report.names_pixel(report.crouch_line(map.grid, crouch), map.grid, crouch, x, y)
-  claim ppm.has_color(picture, map.grid, x, y, palette.of_pixel(:grows(crouch.growth)))
+  claim ppm.has_color(picture, map.grid, x, y, palette.of_pixel(:grows(crouch.growth), medium))
 }
 
 // There's no advice unless it was asked for, and the map has a tongue.
@@ -193,7 +193,7 @@ fn run(options: Options) {
             + report.advice_text(swing, grid, advised).bytes
         and (if options.ppm is some(file) {
           any io.save(path, picture) returned _ {
-            path == file.path() and ppm.is_picture_of(picture, map)
+            path == file.path() and ppm.is_picture_of(picture, map, :screen)
           }
         })
         and (if options.svg is some(file) {
@@ -223,7 +223,7 @@ fn run(options: Options) {
   if options.ppm is some(file) {
     // Two names for a new file only turn out to be one when the poster has made it.
     check_names(options, source)
-    save(file, ppm.encode(map))
+    save(file, ppm.encode(map, :screen))
   }
 
   text = report.text(swing, grid, crouches) + report.advice_text(swing, grid, advised)

@@ -140,15 +140,15 @@ test "each reported pixel is the lowest of its tongue's colors in the PPM" with 
       expect rows[y + 1..].all(row => row.all(color => not colors.has(color)))
     }
 
-    expect rows[0].has(palette.too_close)
-    expect rows[20].all(color => color == palette.no_growth)
+    expect rows[0].has(Medium.screen.too_close)
+    expect rows[20].all(color => color == Medium.screen.no_growth)
   })
 }
 
 test "a rider who never crouches gets a blank PPM, even with no friction" with scenarios {
   with_tool(() => {
     _ = run_command("still --rope 2.5 --friction 0 --width 61 --height 21 --ppm map.ppm")
-    expect saved_pixels("map.ppm").all(row => row.all(color => color == palette.no_growth))
+    expect saved_pixels("map.ppm").all(row => row.all(color => color == Medium.screen.no_growth))
   })
 }
 

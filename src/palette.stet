@@ -3,8 +3,15 @@ import ./swing { Verdict }
 
 pub data Color { red: u8, green: u8, blue: u8 }
 
-pub const no_growth = Color { red: 16, green: 23, blue: 42 }
-pub const too_close = Color { red: 255, green: 255, blue: 255 }
+const white = Color { red: 255, green: 255, blue: 255 }
+const dark_blue = Color { red: 16, green: 23, blue: 42 }
+const gray = Color { red: 128, green: 128, blue: 128 }
+
+// What a picture is made for. Most of a map doesn't grow, so on paper that's what takes no ink.
+pub table Medium | no_growth: Color | too_close: Color {
+  screen         | dark_blue        | white
+  paper          | white            | gray
+}
 
 // For the poster's bars. No pixel has it.
 pub const advice = Color { red: 0, green: 240, blue: 255 }
@@ -28,7 +35,7 @@ fn blend(dim: u8, bright: u8, shade: Shade) -> u8 {
 }
 
 pub fn of_tongue(tongue: Int, shade: Shade) -> Color {
-  claim result != no_growth and result != too_close
+  claim every medium: Medium { result != medium.no_growth and result != medium.too_close }
 
   (dim, bright) = ramps[(tongue - 1).floor_mod(ramps.size)]
   Color {
@@ -42,16 +49,26 @@ fn shade_of(gain: F64) -> Shade {
   shade_starts[1..].count(percent => gain >= 1.0 + F64(percent) / 100.0)
 }
 
-pub fn of_pixel(pixel: Verdict) -> Color {
-  claim (result == too_close) == (pixel is :too_close)
-  claim (result == no_growth) == (pixel is :no_growth)
+pub fn of_pixel(pixel: Verdict, medium: Medium) -> Color {
+  claim (result == medium.too_close) == (pixel is :too_close)
+  claim (result == medium.no_growth) == (pixel is :no_growth)
   claim if pixel is :grows(growth) {
     any shade in 0..10 { result == of_tongue(growth.tongue, shade) }
   }
 
   match pixel {
-    :no_growth => no_growth
-    :too_close => too_close
+    :no_growth => medium.no_growth
+    :too_close => medium.too_close
     :grows(growth) => of_tongue(growth.tongue, shade_of(growth.gain))
   }
+}
+
+// On paper, pure white means that the swing doesn't grow, and nothing else.
+claim every pixel: Verdict {
+  (of_pixel(pixel, :paper) == Color { red: 255, green: 255, blue: 255 }) == (pixel is :no_growth)
+}
+
+// A handout's tongues match the screen's.
+claim every pixel: Verdict {
+  if pixel is :grows(_) { of_pixel(pixel, :paper) == of_pixel(pixel, :screen) }
 }

@@ -15,11 +15,13 @@ fn distance(a: Color, b: Color) -> Int {
 }
 
 test "the three answers are far enough apart in color to tell by eye" {
-  growing = of_tongue(each(1..=5), each(0..10))
+  (medium, growing) = (each(Medium.all), of_tongue(each(1..=5), each(0..10)))
+  (no_growth, too_close) = (medium.no_growth, medium.too_close)
   expect distance(no_growth, too_close) > 100
   expect distance(growing, no_growth) > 100 and distance(growing, too_close) > 100
 }
 
 test "advice has a color that's far from any pixel's" {
-  expect distance(advice, each(no_growth, too_close, of_tongue(each(1..=5), each(0..10)))) > 100
+  (medium, growing) = (each(Medium.all), of_tongue(each(1..=5), each(0..10)))
+  expect distance(advice, each(medium.no_growth, medium.too_close, growing)) > 100
 }

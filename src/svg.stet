@@ -48,10 +48,10 @@ fn runs_at(chart: Chart, y: Int) -> List<Run> {
   // Each pixel has the color of its own verdict.
   claim every run in result {
     run.start < run.end <= row.size
-      and every x in run.start..run.end { run.color == palette.of_pixel(row[x]) }
+      and every x in run.start..run.end { run.color == palette.of_pixel(row[x], :screen) }
   }
 
-  colors = chart.rows[chart.grid.from_top(y)].map(palette.of_pixel)
+  colors = chart.rows[chart.grid.from_top(y)].map(pixel => palette.of_pixel(pixel, :screen))
   var runs = List<Run>(), start = 0
   for end in 1..=colors.size {
     if end < colors.size and colors[end] == colors[start] { continue }
@@ -241,8 +241,8 @@ fn swatch(y: Int, color: Color, words: Str) -> Html {
 fn key(crouches: [Crouch]) -> List<Html> {
   var parts: List<Html> = [
     heading(panel_left, top + 196, "Does the swing climb?"),
-    swatch(top + 212, palette.no_growth, "No"),
-    swatch(top + 238, palette.too_close, "Too close to call"),
+    swatch(top + 212, palette.Medium.screen.no_growth, "No"),
+    swatch(top + 238, palette.Medium.screen.too_close, "Too close to call"),
   ]
   if crouches.is_empty() { return parts }
 

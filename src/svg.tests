@@ -29,7 +29,8 @@ test "the paths paint each pixel once, in its own color" (moves: List<(u8, u8)>)
     }
   }
 
-  expect painted == map.rows.reversed().map(row => row.map(pixel => css(palette.of_pixel(pixel))))
+  expect painted
+    == map.rows.reversed().map(row => row.map(pixel => css(palette.of_pixel(pixel, :screen))))
 }
 
 expect css(Color { red: 1, green: 171, blue: 255 }) == "#01abff"
