@@ -3,7 +3,7 @@ import markup
 import ./advice { Advice, Answer, Beat }
 import ./chart { Chart }
 import ./grid { Grid }
-import ./palette { Color }
+import ./palette { Color, Medium }
 import ./report
 import ./shape { Shape }
 import ./swing { Swing }
@@ -29,6 +29,14 @@ const card_height = 72
 const answer_height = 30
 const longest_heading = 110  // characters
 
+// The colors of the page, and of the words and lines on it, from the boldest to the faintest.
+data Theme { page: Text, bold: Text, plain: Text, faint: Text }
+
+table theme(medium: Medium) -> Theme {
+  :screen => Theme { page: "#090d19", bold: "#f2f5fb", plain: "#b9c3da", faint: "#8794b3" }
+  :paper  => Theme { page: "#ffffff", bold: "#090d19", plain: "#232c44", faint: "#414d6b" }
+}
+
 fn css(color: Color) -> Text {
   "#{Int(color.red).hex(2)}{Int(color.green).hex(2)}{Int(color.blue).hex(2)}"
 }
@@ -37,7 +45,7 @@ fn css(color: Color) -> Text {
 data Run { start: Size, end: Size, color: Color }
 
 // The runs of the row that's y pixels from the top.
-fn runs_at(chart: Chart, y: Int) -> List<Run> {
+fn runs_at(chart: Chart, y: Int, medium: Medium) -> List<Run> {
   require 0 <= y < chart.grid.height
   spec row = chart.rows[chart.grid.height - 1 - y]
 
@@ -48,10 +56,10 @@ fn runs_at(chart: Chart, y: Int) -> List<Run> {
   // Each pixel has the color of its own verdict.
   claim every run in result {
     run.start < run.end <= row.size
-      and every x in run.start..run.end { run.color == palette.of_pixel(row[x], :screen) }
+      and every x in run.start..run.end { run.color == palette.of_pixel(row[x], medium) }
   }
 
-  colors = chart.rows[chart.grid.from_top(y)].map(pixel => palette.of_pixel(pixel, :screen))
+  colors = chart.rows[chart.grid.from_top(y)].map(pixel => palette.of_pixel(pixel, medium))
   var runs = List<Run>(), start = 0
   for end in 1..=colors.size {
     if end < colors.size and colors[end] == colors[start] { continue }
@@ -63,10 +71,10 @@ fn runs_at(chart: Chart, y: Int) -> List<Run> {
 }
 
 // Draws a path for each color, made of a rectangle for each run of it along a row.
-fn pixels(chart: Chart) -> Html {
+fn pixels(chart: Chart, medium: Medium) -> Html {
   var outlines = Map<Color, Text>()
   for y in reverse 0..chart.grid.height {
-    for run in runs_at(chart, y) {
+    for run in runs_at(chart, y, medium) {
       size = run.end - run.start
       outlines.get_or_insert(run.color, "").add("M{run.start} {y}h{size}v1h-{size}z")
     }
@@ -91,17 +99,18 @@ fn y_at(grid: Grid, along: F64) -> F64 {
   F64(bottom) - (0.5 + along * F64(grid.height - 1)) * F64(frame_height) / F64(grid.height)
 }
 
-fn axes(grid: Grid) -> Html {
+fn axes(grid: Grid, medium: Medium) -> Html {
+  color = theme(medium).faint
   var marks = List<Html>()
   for tick in ticks.of_tempos(grid.slowest, grid.fastest) {
     x = x_at(grid, tick.along).to_fixed(1)
-    marks.push("<path d='M{x} {bottom}v6' stroke='#8794b3'/>")
+    marks.push("<path d='M{x} {bottom}v6' stroke='{color}'/>")
     marks.push("<text x='{x}' y='{bottom + 22}' text-anchor='middle'>{tick.label}</text>\n")
   }
 
   for tick in ticks.of_depths(grid.deepest) {
     y = y_at(grid, tick.along).to_fixed(1)
-    marks.push("<path d='M{left} {y}h-6' stroke='#8794b3'/>")
+    marks.push("<path d='M{left} {y}h-6' stroke='{color}'/>")
     marks.push("<text x='{left - 10}' y='{y}' dy='4' text-anchor='end'>{tick.label}</text>\n")
   }
 
@@ -116,13 +125,20 @@ fn axes(grid: Grid) -> Html {
     """
 }
 
-fn heading(x: Int, y: Int, words: Str) -> Html {
-  "<text x='{x}' y='{y}' font-size='16' font-weight='bold' fill='#f2f5fb'>{words}</text>"
+fn heading(x: Int, y: Int, words: Str, medium: Medium) -> Html {
+  "<text x='{x}' y='{y}' font-size='16' font-weight='bold' fill='{theme(medium).bold}'>{words}</text>"
 }
 
-fn badge(tongue: Int) -> Html {
+// Its bright color needs a dark outline to show on paper.
+fn badge(tongue: Int, medium: Medium) -> Html {
+  color = css(palette.of_tongue(tongue, 8))
+  disk: Html = match medium {
+    :screen => "<circle r=\"11\" fill=\"{color}\"/>"
+    :paper => "<circle r='11' fill='{color}' stroke='#090d19' stroke-width='1.5'/>"
+  }
+
   """
-    <circle r="11" fill="{css(palette.of_tongue(tongue, 8))}"/>
+    {disk}
     <text y="4.5" font-size="13" font-weight="bold" text-anchor="middle" fill="#090d19">{tongue}</text>
     """
 }
@@ -190,7 +206,7 @@ fn spot_for_badge(ring: Spot, rings: [Spot], badges: [Spot], bars: [Bar]) -> Spo
 }
 
 // Draws the bars, and then rings each reported pixel, and numbers it if there's room.
-fn markers(grid: Grid, crouches: [Crouch], bars: [Bar]) -> List<Html> {
+fn markers(grid: Grid, crouches: [Crouch], bars: [Bar], medium: Medium) -> List<Html> {
   rings = crouches.map(crouch => Spot {
     x: x_at(grid, F64(crouch.column) / F64(grid.width - 1)),
     y: y_at(grid, F64(crouch.row) / F64(grid.height - 1)),
@@ -199,20 +215,24 @@ fn markers(grid: Grid, crouches: [Crouch], bars: [Bar]) -> List<Html> {
   var marks = bars.map(bar => bar.drawing()), badges = List<Spot>()
   for i, ring in rings {
     tongue = crouches[i].growth.tongue
-    color = css(palette.of_tongue(tongue, 8))
+    color = match medium {
+      :screen => css(palette.of_tongue(tongue, 8))
+      :paper => theme(medium).bold
+    }
+
     marks.push("""
       <circle cx="{ring.x.to_fixed(1)}" cy="{ring.y.to_fixed(1)}" r="5" fill="none" stroke="{color}" stroke-width="2"/>
       """)
     spot = spot_for_badge(ring, rings, badges, bars) else continue
     badges.push(spot)
     place = "{spot.x.to_fixed(1)} {spot.y.to_fixed(1)}"
-    marks.push("<g transform='translate({place})'>{badge(tongue)}</g>\n")
+    marks.push("<g transform='translate({place})'>{badge(tongue, medium)}</g>\n")
   }
 
   marks
 }
 
-fn shape_panel(shape: Shape) -> Html {
+fn shape_panel(shape: Shape, medium: Medium) -> Html {
   line = shape.points
     .map(point => {
       x = F64(panel_left) + F64(panel_width) * point.phase
@@ -221,9 +241,9 @@ fn shape_panel(shape: Shape) -> Html {
     })
     .join(" ")
   """
-    {heading(panel_left, top + 14, "One crouch")}
+    {heading(panel_left, top + 14, "One crouch", medium)}
     <path d="M{panel_left} {top + 54}h{panel_width}m0 70h-{panel_width}" stroke="#34405e"/>
-    <polyline points="{line}" fill="none" stroke="#f2f5fb" stroke-width="2.5" stroke-linejoin="round"/>
+    <polyline points="{line}" fill="none" stroke="{theme(medium).bold}" stroke-width="2.5" stroke-linejoin="round"/>
     <text x="{panel_left}" y="{top + 45}" font-size="12">standing</text>
     <text x="{panel_left}" y="{top + 142}" font-size="12">full depth</text>
     <text x="{panel_left + panel_width}" y="{top + 142}" font-size="12" text-anchor="end">time →</text>
@@ -238,11 +258,11 @@ fn swatch(y: Int, color: Color, words: Str) -> Html {
 }
 
 // The hues repeat, so the key shows each only once.
-fn key(crouches: [Crouch]) -> List<Html> {
+fn key(crouches: [Crouch], medium: Medium) -> List<Html> {
   var parts: List<Html> = [
-    heading(panel_left, top + 196, "Does the swing climb?"),
-    swatch(top + 212, palette.Medium.screen.no_growth, "No"),
-    swatch(top + 238, palette.Medium.screen.too_close, "Too close to call"),
+    heading(panel_left, top + 196, "Does the swing climb?", medium),
+    swatch(top + 212, medium.no_growth, "No"),
+    swatch(top + 238, medium.too_close, "Too close to call"),
   ]
   if crouches.is_empty() { return parts }
 
@@ -274,16 +294,16 @@ fn bar_key() -> Html {
     """
 }
 
-fn card(grid: Grid, crouch: Crouch, index: Int) -> Html {
+fn card(grid: Grid, crouch: Crouch, index: Int, medium: Medium) -> Html {
   x = left + 11 + card_width * (index % cards_per_line)
   y = cards_top + card_height * (index / cards_per_line)
   passes = crouch.growth.tongue.with_noun("pass", "passes")
   note = if report.is_at_side(grid, crouch) { ", at the map's side" } else { "" }
   """
-    <g transform="translate({x} {y})">{badge(crouch.growth.tongue)}
-      <text x="20" y="5" font-size="16" fill="#f2f5fb">{report.brief(crouch.depth)} m deep</text>
+    <g transform="translate({x} {y})">{badge(crouch.growth.tongue, medium)}
+      <text x="20" y="5" font-size="16" fill="{theme(medium).bold}">{report.brief(crouch.depth)} m deep</text>
       <text x="20" y="24">{report.brief(crouch.tempo)} crouches a minute</text>
-      <text x="20" y="41" font-size="12" fill="#8794b3">{passes} per crouch{note}</text>
+      <text x="20" y="41" font-size="12" fill="{theme(medium).faint}">{passes} per crouch{note}</text>
     </g>
 
     """
@@ -294,7 +314,7 @@ fn table_cells(cells: [Text; 4]) -> List<Html> {
   List.filled_by(4, i => "<text x='{160 + 140 * i}' y='5' text-anchor='end'>{cells[i]}</text>")
 }
 
-fn answer_cells(grid: Grid, answer: Answer) -> Html {
+fn answer_cells(grid: Grid, answer: Answer, medium: Medium) -> Html {
   beat = answer.beat else return "<text x='70' y='5'>{report.no_advice_message}</text>"
   mark: Html = if beat.band.is_at_side(grid) {
     "<text x='610' y='5'>{report.side_mark}</text>"
@@ -302,25 +322,32 @@ fn answer_cells(grid: Grid, answer: Answer) -> Html {
     ""
   }
 
-  "<g font-size='16' fill='#f2f5fb'>{table_cells(report.beat_cells(grid, beat))}</g>{mark}"
+  cells = table_cells(report.beat_cells(grid, beat))
+  "<g font-size='16' fill='{theme(medium).bold}'>{cells}</g>{mark}"
 }
 
 // What was asked, and each tongue's answer, from `y` down. Returns the y below them too.
-fn advice_table(swing: Swing, grid: Grid, advice: Advice, y: Int) -> (List<Html>, Int) {
+fn advice_table(
+  swing: Swing,
+  grid: Grid,
+  advice: Advice,
+  y: Int,
+  medium: Medium,
+) -> (List<Html>, Int) {
   asked = report.describe_goal(swing, advice.goal)
   split = if asked.size > longest_heading { asked.find('(') } else { none }
   lines: List<Text> = if split is some(at) { [asked[..at].trim(), asked[at..]] } else { [asked] }
-  var parts = List.filled_by(lines.size, i => heading(left, y + 20 + 22 * i, lines[i]))
+  var parts = List.filled_by(lines.size, i => heading(left, y + 20 + 22 * i, lines[i], medium))
   var line_y = y + 22 * (lines.size + 1)
   parts.push("""
-    <g transform="translate({left + 11} {line_y})" font-size="12" fill="#8794b3">
+    <g transform="translate({left + 11} {line_y})" font-size="12" fill="{theme(medium).faint}">
       <text x="-11" y="5">Tongue</text>{table_cells(report.beat_titles)}
     </g>
 
     """)
   for answer in advice.answers {
     line_y += answer_height
-    cells: Html = "{badge(answer.tongue)}{answer_cells(grid, answer)}"
+    cells: Html = "{badge(answer.tongue, medium)}{answer_cells(grid, answer, medium)}"
     parts.push("<g transform='translate({left + 11} {line_y})'>{cells}</g>\n")
   }
 
@@ -333,12 +360,13 @@ pub fn poster(
   chart: Chart,
   crouches: [Crouch],
   advised: Advice? = none,
+  medium: Medium = :screen,
 ) -> Text {
-  cards = List.filled_by(crouches.size, index => card(chart.grid, crouches[index], index))
+  cards = List.filled_by(crouches.size, index => card(chart.grid, crouches[index], index, medium))
   summary = if crouches.is_empty() { report.no_growth_message } else { report.table_title }
   cards_bottom = cards_top + card_height * crouches.size.ceil_div(cards_per_line)
   (answers, page_height) = if advised is some(advice) {
-    advice_table(swing, chart.grid, advice, cards_bottom)
+    advice_table(swing, chart.grid, advice, cards_bottom, medium)
   } else {
     (List<Html>(), cards_bottom)
   }
@@ -349,17 +377,17 @@ pub fn poster(
   page: Html = """
     <svg xmlns="http://www.w3.org/2000/svg" width="{page_width}" height="{page_height}"
       viewBox="0 0 {page_width} {page_height}" font-family="Helvetica, Arial, sans-serif"
-      font-size="14" fill="#b9c3da">
+      font-size="14" fill="{theme(medium).plain}">
     <title>When pumping works</title>
-    <rect width="100%" height="100%" fill="#090d19"/>
-    <text x="{left}" y="50" font-size="30" font-weight="bold" fill="#f2f5fb">When pumping works</text>
+    <rect width="100%" height="100%" fill="{theme(medium).page}"/>
+    <text x="{left}" y="50" font-size="30" font-weight="bold" fill="{theme(medium).bold}">When pumping works</text>
     <text x="{left}" y="78" font-size="15">{report.describe(swing)}</text>
-    {pixels(chart)}
-    {axes(chart.grid)}
-    {markers(chart.grid, crouches, bars)}
-    {shape_panel(shape)}
-    {key(crouches)}{bar_entry}
-    {heading(left, cards_top - 28, summary)}
+    {pixels(chart, medium)}
+    {axes(chart.grid, medium)}
+    {markers(chart.grid, crouches, bars, medium)}
+    {shape_panel(shape, medium)}
+    {key(crouches, medium)}{bar_entry}
+    {heading(left, cards_top - 28, summary, medium)}
     {cards}{answers}
     </svg>
 

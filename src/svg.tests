@@ -12,10 +12,11 @@ fn within_marks(text: Str, start: Str, end: Str) -> Text {
 }
 
 test "the paths paint each pixel once, in its own color" (moves: List<(u8, u8)>) {
+  medium = each(Medium.all)
   grid = Grid { slowest: 10, fastest: 45, deepest: 1, width: 40, height: 9 }
   map = chart.calculate(Swing { rope: 2.0, friction: 0.01 }, reference.shape_of(moves), grid)
   var painted: List<List<Text>> = List.filled(9, List.filled(40, ""))
-  for line in pixels(map).text().lines().filter(line => line.starts_with("<path")) {
+  for line in pixels(map, medium).text().lines().filter(line => line.starts_with("<path")) {
     color = within_marks(line, "fill='", "'")
     for run in within_marks(line, " d='M", "'").split('M') {
       [some(x), some(y), some(size), ..] = run
@@ -30,7 +31,7 @@ test "the paths paint each pixel once, in its own color" (moves: List<(u8, u8)>)
   }
 
   expect painted
-    == map.rows.reversed().map(row => row.map(pixel => css(palette.of_pixel(pixel, :screen))))
+    == map.rows.reversed().map(row => row.map(pixel => css(palette.of_pixel(pixel, medium))))
 }
 
 expect css(Color { red: 1, green: 171, blue: 255 }) == "#01abff"
@@ -63,10 +64,14 @@ test "the poster rings each reported pixel, and gives its numbers" {
 const square = "0 0\n0 1\n1 1\n1 0\n2 0"
 const sample_swing = Swing { rope: 2.0, friction: 0.01 }
 
-fn draw(crouch_shape: Shape, grid: Grid) -> (Chart, List<Crouch>, Poster) {
+fn draw(
+  crouch_shape: Shape,
+  grid: Grid,
+  medium: Medium = :screen,
+) -> (Chart, List<Crouch>, Poster) {
   map = chart.calculate(sample_swing, crouch_shape, grid)
   crouches = tongues.gentlest(map)
-  (map, crouches, viewer.view(poster(sample_swing, crouch_shape, map, crouches)))
+  (map, crouches, viewer.view(poster(sample_swing, crouch_shape, map, crouches, medium: medium)))
 }
 
 // Where the middle of a pixel is, if the pixels share the frame equally.
@@ -109,7 +114,7 @@ test "the key gives each pixel's color its true meaning" {
     Grid { slowest: 38, fastest: 44, deepest: 0.3, width: 12, height: 40 },
     Grid { slowest: 30, fastest: 45, deepest: 1, width: 3, height: 2 },
   )
-  (map, _, seen) = draw(shape.parse(square), grid)
+  (map, _, seen) = draw(shape.parse(square), grid, each(Medium.all))
   var meanings = Map<Text, viewer.Meaning>()
   for row, verdicts in map.rows {
     for column, verdict in verdicts {
@@ -341,10 +346,10 @@ test "wherever a bar is, no number covers it, and a ring with room below it keep
     seconds: 1.0,
   }
 
-  drawn: Html = "{markers(grid, [crouch], [bar_of(grid, beat)])}"
+  drawn: Html = "{markers(grid, [crouch], [bar_of(grid, beat)], :screen)}"
   still =
     chart.calculate(sample_swing, shape.parse("0 0\n1 0"), Grid { ..grid, width: 2, height: 2 })
-  page: Html = "<svg width='9' height='9' viewBox='0 0 9 9'>{pixels(still)}{drawn}</svg>"
+  page: Html = "<svg width='9' height='9' viewBox='0 0 9 9'>{pixels(still, :screen)}{drawn}</svg>"
   seen = viewer.view(page.xml())
   badges = seen.all("circle").filter(circle => circle.attribute("fill") != "none")
   expect badges.size == 1 or row < 20
@@ -361,5 +366,65 @@ test "wherever a bar is, no number covers it, and a ring with room below it keep
     for corner in viewer.numbers(arrow.attribute("points")).chunks(2) {
       expect (x - corner[0]).hypot(y - arrow.top - corner[1]) > radius
     }
+  }
+}
+
+// It has every part: rings and cards in every hue, bars, and answers with and without advice.
+fn full_poster(medium: Medium) -> Poster {
+  crouch_shape = shape.parse(square)
+  (map, crouches, _) = draw(crouch_shape, crowded)
+  goal = Goal { seconds: 20, slip: 2, riders: [] }
+  advised = advice.advise(sample_swing, crouch_shape, map, crouches, goal)
+  expect advised.answers.any(answer => answer.beat is none)
+  expect advised.answers.any(answer => answer.beat is not none)
+  viewer.view(poster(sample_swing, crouch_shape, map, crouches, advised, medium))
+}
+
+fn without_colors(element: viewer.Element) -> viewer.Element {
+  var bare = viewer.Element { ..element, fill: "" }
+  bare.attributes.retain((name, _) => name is not "fill" | "stroke")
+
+  // A number's outline is only on paper.
+  if bare.tag == "circle" and element.fill != "none" {
+    _ = bare.attributes.swap_remove("stroke-width")
+  }
+
+  bare
+}
+
+test "a poster for paper has the screen's size, layout and words" {
+  expect full_poster(:paper).elements.map(without_colors)
+    == full_poster(:screen).elements.map(without_colors)
+}
+
+test "on paper the page is white, and every word and line is dark" {
+  seen = full_poster(:paper)
+  expect seen.page_color() == "#ffffff"
+  for text in seen.all("text") { expect viewer.contrast(text.fill, "#ffffff") > 7.0 }
+
+  // A bar's bright core is drawn inside its dark outline.
+  for element in seen.elements {
+    stroke = element.attributes.get("stroke") else continue
+    expect viewer.contrast(stroke, "#ffffff") > 7.0 or stroke == css(palette.advice)
+  }
+}
+
+test "on paper each ring, number and bar stands out from the page" {
+  seen = full_poster(:paper)
+  for mark in seen.all("circle") + seen.all("polygon") {
+    expect viewer.contrast(mark.attribute("stroke"), "#ffffff") > 7.0
+  }
+
+  // A ring lies on a tongue's tip, among pixels that are too close to call.
+  for ring in seen.all("circle").filter(circle => circle.fill == "none") {
+    expect viewer.contrast(ring.attribute("stroke"), css(Medium.paper.too_close)) > 3.0
+  }
+
+  groups = seen.all("g").filter(group => group.attributes.has("stroke"))
+  expect groups.size == 2 * arrows(seen).size
+  for pair in groups.chunks(2) {
+    (outline, core) = (pair[0], pair[1])
+    expect viewer.contrast(outline.attribute("stroke"), "#ffffff") > 7.0
+    expect outline.number("stroke-width") >= core.number("stroke-width") + 3.0
   }
 }

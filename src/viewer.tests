@@ -1,8 +1,15 @@
 // Reads a poster as a visitor would, by what's drawn where. It only sees the SVG's text, and knows
 // none of the positions or colors that the program chose.
 
-// `left` and `top` are how far the enclosing groups have moved it.
-pub data Element { tag: Text, attributes: Map<Text, Text>, words: Text, left: F64, top: F64 }
+// `left` and `top` are how far the enclosing groups have moved it. `fill` is its own, or theirs.
+pub data Element {
+  tag: Text,
+  attributes: Map<Text, Text>,
+  words: Text,
+  left: F64,
+  top: F64,
+  fill: Text,
+}
 
 pub fn Element.attribute(self, name: Str) -> Text { @attributes.get(name) else "" }
 
@@ -51,12 +58,16 @@ fn elements_of(page: Str) -> List<Element> {
       words: words.replace("&#39;", "'"),
       left: 0.0,
       top: 0.0,
+      fill: "",
     }
 
     if open.last() is some(parent) {
       element.left = parent.left
       element.top = parent.top
+      element.fill = parent.fill
     }
+
+    if element.attributes.get("fill") is some(fill) { element.fill = fill }
 
     if numbers(element.attribute("transform")) is [right, down, ..] {
       element.left += right
@@ -142,11 +153,30 @@ pub fn Poster.color_at(self, x: F64, y: F64) -> Text {
   color
 }
 
+pub fn Poster.page_color(self) -> Text {
+  [backdrop] = @elements.filter(is_backdrop) else panic("not one backdrop")
+  backdrop.fill
+}
+
+fn luminance(color: Str) -> F64 {
+  [red, green, blue] = [1, 3, 5].map(at => {
+    level = F64(color[at..at + 2].parse_digits(16) else panic("{color} isn't a color")) / 255.0
+    if level <= 0.04045 { level / 12.92 } else { ((level + 0.055) / 1.055).pow(2.4) }
+  }) else panic("there are three")
+
+  0.2126 * red + 0.7152 * green + 0.0722 * blue
+}
+
+// WCAG's ratio, from 1 to 21. It asks for 3 for a line, and at its strictest 7 for small words.
+pub fn contrast(a: Str, b: Str) -> F64 {
+  (max(luminance(a), luminance(b)) + 0.05) / (min(luminance(a), luminance(b)) + 0.05)
+}
+
 // What the key says of a color. A gain is in percent, from one label up to the next.
 pub type Meaning = no | too_close | yes(from: F64, below: F64)
 
 pub fn Poster.meaning(self, color: Str) -> Meaning {
-  [swatch] = @all("rect").filter(rect => rect.attribute("fill") == color)
+  [swatch] = @all("rect").filter(rect => rect.attribute("fill") == color and not is_backdrop(rect))
     else panic("{color} isn't in the key once")
   area = swatch.area()
   beside = Area { ..area, left: area.left + area.width }
