@@ -21,6 +21,7 @@ data Options {
   friction: Friction,   // the share of its speed that drag takes per second, such as 0.02
   svg: cli.File?,       // save the map as a labeled poster
   ppm: cli.File?,       // save the bare map, with one pixel for each calculation
+  paper: Bool,          // make the saved pictures fit to print, with white where nothing grows
   slowest: Tempo?,      // in crouches a minute (default: just past the fourth tongue)
   fastest: Tempo?,      // in crouches a minute (default: just past the first tongue)
   deepest: Depth?,      // the deepest crouch to try (default: a fifth of the rope)
@@ -112,6 +113,15 @@ fn check_goal(options: Options, grid: Grid) {
   }
 }
 
+fn choose_medium(options: Options) -> Medium {
+  if not options.paper { return :screen }
+  if options.svg is none and options.ppm is none {
+    fail Failure.bad_input("--paper needs --svg or --ppm")
+  }
+
+  :paper
+}
+
 // A named file, or standard input. A stream is a pipe or a terminal, but also a redirected file
 // that's partly read already, or that's open for writing too.
 type Source = named(cli.File) | redirected(io.Stat) | stream
@@ -187,19 +197,20 @@ fn run(options: Options) {
     any chart.calculate(swing, shape, grid) returned map {
       crouches = tongues.gentlest(map)
       advised = advice_for(swing, shape, map, crouches, goal_of(options))
+      medium = if options.paper { Medium.paper } else { Medium.screen }
       identical(swing, Swing { rope: options.rope, friction: options.friction })
         and io.printed()
           == report.text(swing, grid, crouches).bytes
             + report.advice_text(swing, grid, advised).bytes
         and (if options.ppm is some(file) {
           any io.save(path, picture) returned _ {
-            path == file.path() and ppm.is_picture_of(picture, map, :screen)
+            path == file.path() and ppm.is_picture_of(picture, map, medium)
           }
         })
         and (if options.svg is some(file) {
           any io.save(path, picture) returned _ {
             path == file.path()
-              and picture == svg.poster(swing, shape, map, crouches, advised).bytes
+              and picture == svg.poster(swing, shape, map, crouches, advised, medium).bytes
           }
         })
     }
@@ -212,18 +223,21 @@ fn run(options: Options) {
   swing = Swing { rope: options.rope, friction: options.friction }
   grid = choose_grid(options, swing)
   check_goal(options, grid)
+  medium = choose_medium(options)
   (shape, source) = read_shape(options.shape)
   check_names(options, source)
   map = chart.calculate(swing, shape, grid)
   crouches = tongues.gentlest(map)
   advised = advice_for(swing, shape, map, crouches, goal_of(options))
 
-  if options.svg is some(file) { save(file, svg.poster(swing, shape, map, crouches, advised)) }
+  if options.svg is some(file) {
+    save(file, svg.poster(swing, shape, map, crouches, advised, medium))
+  }
 
   if options.ppm is some(file) {
     // Two names for a new file only turn out to be one when the poster has made it.
     check_names(options, source)
-    save(file, ppm.encode(map, :screen))
+    save(file, ppm.encode(map, medium))
   }
 
   text = report.text(swing, grid, crouches) + report.advice_text(swing, grid, advised)

@@ -116,12 +116,12 @@ test "bad input is refused, with its reason" with scenarios {
   })
 }
 
-// The rows of a PPM that was made with `small`, from the top.
-fn saved_pixels(name: Str) -> List<List<Color>> {
+// The rows of a PPM, from the top. Its size is `small`'s, unless another is given.
+fn saved_pixels(name: Str, width: Size = 61, height: Size = 21) -> List<List<Color>> {
   bytes = read_file_bytes(name) else panic("nothing was saved")
-  body = bytes.strip_prefix("P6\n61 21\n255\n") else panic("the header is wrong")
-  expect body.size == 61 * 21 * 3
-  body.chunks(61 * 3)
+  body = bytes.strip_prefix("P6\n{width} {height}\n255\n") else panic("the header is wrong")
+  expect body.size == width * height * 3
+  body.chunks(width * 3)
     .map(row => row.chunks(3).map(c => Color { red: c[0], green: c[1], blue: c[2] }))
 }
 
@@ -185,7 +185,8 @@ test "a run that's refused for giving both pictures one name leaves that file al
 test "the saved poster shows the pixels of the saved PPM, and the crouches of the report"
     with scenarios {
   with_tool(() => {
-    result = run_command("square {small} --slowest 10 --fastest 40 --svg map.svg --ppm map.ppm")
+    pictures = "--svg map.svg --ppm map.ppm{each("", " --paper")}"
+    result = run_command("square {small} --slowest 10 --fastest 40 {pictures}")
     seen = viewer.view(read_file("map.svg") else panic("nothing was saved"))
     for y, row in saved_pixels("map.ppm") {
       for x, color in row {
@@ -424,5 +425,124 @@ test "below its cards, the poster says just what the report's advice says" with 
       expect seen.size >= lines and seen.all(line => line.size <= 110)
       expect stdout.ends_with("map)\n") or not options.contains("37.5")
     }
+  })
+}
+
+const white = Color { red: 255, green: 255, blue: 255 }
+
+fn saved_poster(name: Str) -> viewer.Poster {
+  viewer.view(read_file(name) else panic("nothing was saved"))
+}
+
+test "on paper, a row that doesn't grow is white, and one that grows is as on the screen"
+    with scenarios {
+  with_tool(() => {
+    ranges = "--slowest 36 --fastest 38 --deepest 0.5 --width 21 --height 2"
+    map = "- --rope 2.5 --friction 0.02 {ranges}"
+    stdout = """
+      Rope 2.5 m, friction 0.02 per second. Left alone, it swings there and back 18.9 times a minute.
+      Mapped 36 to 38 crouches a minute, up to 0.5 m deep, in 21 by 2 pixels.
+
+      The gentlest successful crouch in each tongue:
+      Tongue  Crouches/min  Depth (m)  Gain per crouch  Pixel (x,y)
+           1        36.195   0.500000          23.633%          2,0
+
+      """
+    expect run_command("{map} --ppm map.ppm --paper", input: rise_quickly)
+      == CommandResult { stdout }
+    expect run_command("{map} --ppm screen.ppm", input: rise_quickly) == CommandResult { stdout }
+    expect saved_pixels("map.ppm", 21, 2)
+      == [saved_pixels("screen.ppm", 21, 2)[0], List.filled(21, white)]
+  })
+}
+
+test "--paper applies to both pictures, and leaves the advice alone" with scenarios {
+  with_tool(() => {
+    ranges = "--slowest 36 --fastest 37.5 --deepest 0.4 --width 26 --height 2"
+    map = "- --rope 2.5 --friction 0.02 {ranges} --double-in 10 --slip 1 --riders 2.45"
+    stdout = """
+      Rope 2.5 m, friction 0.02 per second. Left alone, it swings there and back 18.9 times a minute.
+      Mapped 36 to 37.5 crouches a minute, up to 0.4 m deep, in 26 by 2 pixels.
+
+      The gentlest successful crouch in each tongue:
+      Tongue  Crouches/min  Depth (m)  Gain per crouch  Pixel (x,y)
+           1        36.473   0.400000          22.852%          8,0
+
+      To double the swing within 10 s, up to 1% off tempo (rope 2.5, 2.45 m):
+      Tongue  Crouches/min  Depth (m)   Doubles in (s)  Pixel (x,y)
+           1        36.652   0.400000              5.7         11,0
+
+      """
+    for pictures in ["--paper --svg map.svg --ppm map.ppm", "--svg screen.svg --ppm screen.ppm"] {
+      expect run_command("{map} {pictures}", input: square) == CommandResult { stdout }
+    }
+
+    expect saved_pixels("map.ppm", 26, 2)
+      == [saved_pixels("screen.ppm", 26, 2)[0], List.filled(26, white)]
+    (paper, screen) = (saved_poster("map.svg"), saved_poster("screen.svg"))
+    expect paper.page_color() == "#ffffff"
+    expect paper.patches.size == screen.patches.size
+    for i, (area, color) in screen.patches {
+      is_bottom_row = area.top > screen.frame.top
+      expect paper.patches[i].0 == area
+      expect paper.patches[i].1 == if is_bottom_row { "#ffffff" } else { color }
+    }
+  })
+}
+
+test "on paper, the poster of a rider who never crouches has a white map" with scenarios {
+  with_tool(() => {
+    ranges = "--slowest 10 --fastest 45 --deepest 0.4 --width 21 --height 6"
+    stdout = """
+      Rope 2 m, friction 0 per second. Left alone, it swings there and back 21.1 times a minute.
+      Mapped 10 to 45 crouches a minute, up to 0.4 m deep, in 21 by 6 pixels.
+
+      No pixel of this map clearly grows.
+
+      """
+    expect run_command("--paper still --rope 2 --friction 0 {ranges} --svg map.svg")
+      == CommandResult { stdout }
+    expect saved_poster("map.svg").patches.map(patch => patch.1) == List.filled(6, "#ffffff")
+  })
+}
+
+test "on paper, heavy friction leaves the whole PPM white" with scenarios {
+  with_tool(() => {
+    ranges = "--slowest 10 --fastest 42 --deepest 0.3 --width 33 --height 7"
+    result =
+      run_command("- --rope 2.5 --friction 1 {ranges} --paper --ppm map.ppm", input: rise_quickly)
+    stdout = """
+      Rope 2.5 m, friction 1 per second. Left alone, it swings there and back 18.3 times a minute.
+      Mapped 10 to 42 crouches a minute, up to 0.3 m deep, in 33 by 7 pixels.
+
+      No pixel of this map clearly grows.
+
+      """
+    expect result == CommandResult { stdout }
+    expect saved_pixels("map.ppm", 33, 7) == List.filled(7, List.filled(33, white))
+  })
+}
+
+test "--paper needs a picture, takes no value, and excuses no other mistake" with scenarios {
+  with_tool(() => {
+    ranges = "--slowest 36 --fastest 38 --deepest 0.5 --width 21 --height 2"
+    map = "--rope 2.5 --friction 0.02 {ranges} --paper"
+    expect run_command("- {map}", input: rise_quickly) == refusal("--paper needs --svg or --ppm")
+    expect run_command("square {map} --slip 2") == refusal("--slip needs --double-in")
+
+    valued = run_command("square {map}=yes --svg map.svg")
+    expect valued.exit_code == 2 and valued.stderr.contains("--paper")
+    expect read_file("map.svg") is none
+
+    write_file("crouch.txt", rise_quickly)
+    expect run_command("crouch.txt {map} --svg crouch.txt")
+      == refusal("saving crouch.txt would overwrite crouch.txt")
+    expect read_file("crouch.txt") == rise_quickly
+  })
+}
+
+test "the help lists --paper" with scenarios {
+  with_tool(() => {
+    expect run_command("--help").stdout.lines().any(line => line.starts_with("  --paper  "))
   })
 }
