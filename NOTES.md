@@ -18,8 +18,8 @@
 8. Asking for advice never changes the map or the gentlest crouches.
 9. With `--paper`, wherever the map says that the swing doesn't grow, it's pure white, in both
    pictures.
-10. `--paper` never changes the report, and the screen's pictures owe nothing to it: without it,
-    both are byte for byte what they were before it was added.
+10. `--paper` never changes the report, and without it both pictures are byte for byte what they
+    were before it was added.
 
 ## Other rules
 - The rope reaches the standing rider's center of mass, and a crouch makes it longer.
