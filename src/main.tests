@@ -546,3 +546,37 @@ test "the help lists --paper" with scenarios {
     expect run_command("--help").stdout.lines().any(line => line.starts_with("  --paper  "))
   })
 }
+
+test "a shape that never stands is refused, and nothing is saved" with scenarios {
+  with_tool(() => {
+    map = "--rope 2.5 --friction 0.02 --width 41 --height 11"
+    reason = "a crouch needs a point at level 0, "
+      + "since level 0 is standing, and a greater level is a deeper crouch"
+    from_pivot = "0 2.5\n0.7 2.8\n1 2.8\n1.25 2.5\n1.6 2.5\n"
+    expect run_command("- {map}", input: from_pivot) == refusal("-: {reason}")
+    expect run_command("- {map}", input: "0 1\n1 1\n") == refusal("-: {reason}")
+
+    write_file("seat.txt", "0 1\n0.7 0.7\n1 0.7\n1.25 1\n1.6 1\n")
+    expect run_command("seat.txt {map} --svg map.svg") == refusal("seat.txt: {reason}")
+    expect read_file("map.svg") is none
+  })
+}
+
+test "a shape needn't start by standing" with scenarios {
+  with_tool(() => {
+    ranges = "--slowest 16 --fastest 40 --deepest 0.5 --width 121 --height 26"
+    input = "0 0.3\n0.4 0.3\n0.8 0\n1.6 0.3\n"
+    stdout = """
+      Rope 2.5 m, friction 0.02 per second. Left alone, it swings there and back 18.9 times a minute.
+      Mapped 16 to 40 crouches a minute, up to 0.5 m deep, in 121 by 26 pixels.
+
+      The gentlest successful crouch in each tongue:
+      Tongue  Crouches/min  Depth (m)  Gain per crouch  Pixel (x,y)
+           1        37.630   0.080000           1.434%       112,21
+           2        18.218   0.300000           2.117%        17,10
+
+      """
+    expect run_command("- --rope 2.5 --friction 0.02 {ranges}", input: input)
+      == CommandResult { stdout }
+  })
+}
