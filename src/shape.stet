@@ -7,6 +7,8 @@ pub data Point { phase: F64, level: F64 }
 // The rider moves at a steady speed from each point to the next, and ends at the starting level.
 // Two points with one phase are an instant move.
 pub type Shape { pub readonly points: List<Point> }
+  // The rider stands at some point. The rope's length and every depth are measured from there.
+  claim any point in @points { point.level == 0.0 }
 
 pub table Mistake | message: Str {
   not_a_point     | "expected a time and a level, such as 0.5 1"

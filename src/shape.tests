@@ -38,3 +38,20 @@ test "any text gives a whole cycle, or is refused" (text: Text, readings: List<(
   expect points.all(point => 0.0 <= point.level <= 1.0)
   for i in 1..points.size { expect points[i - 1].phase <= points[i].phase }
 }
+
+type Level = Int where 0 <= it <= 3
+
+test "a cycle is taken just when it stands somewhere, in any units" (
+  first: Level,
+  between: List<Level>,
+) {
+  levels = [first] + between + [first]
+  unit = each("", "e-320", "e300")
+  text = List.filled_by(levels.size, time => "{time} {levels[time]}{unit}\n").join("")
+  standing = parse(text).points.map(point => point.level == 0.0) catch _ {
+    expect not levels.has(0)
+    return
+  }
+
+  expect levels.has(0) and standing == levels.map(level => level == 0)
+}
