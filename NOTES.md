@@ -20,9 +20,12 @@
    pictures.
 10. `--paper` never changes the report, and without it both pictures are byte for byte what they
     were before it was added.
+11. A map is made only from a shape that stands at some point.
 
 ## Other rules
 - The rope reaches the standing rider's center of mass, and a crouch makes it longer.
+- A shape with no point at level 0 is bad input, even if it never moves. Its other mistakes are found
+  first.
 - Friction is a drag in proportion to speed, given per second.
 - A region is one tongue: all the growing pixels at which the swing makes the same number of passes
   per crouch. Its islands and specks count as one region, with one reported crouch.

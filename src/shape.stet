@@ -16,6 +16,9 @@ pub table Mistake | message: Str {
   backward        | "the time is earlier than the one before it"
   no_duration     | "a crouch needs points at two different times"
   open_ended      | "the last level has to equal the first, so that the crouch can repeat"
+  never_stands
+    | "a crouch needs a point at level 0, "
+      + "since level 0 is standing, and a greater level is a deeper crouch"
 }
 
 pub data BadShape { mistake: Mistake, line_number: Int? = none }
@@ -63,6 +66,7 @@ pub fn parse(text: Str) -> Shape {
   last = readings[readings.size - 1]
   if last.time == first.time { fail BadShape { mistake: :no_duration } }
   if last.level != first.level { fail BadShape { mistake: :open_ended } }
+  if not readings.any(reading => reading.level == 0.0) { fail BadShape { mistake: :never_stands } }
 
   var deepest = 0.0
   for reading in readings { deepest = max(deepest, reading.level) }

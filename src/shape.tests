@@ -14,8 +14,8 @@ test "comments, commas, blank lines and a spreadsheet's line ends are allowed" {
 test "a rider who holds one position is still" {
   expect pairs("0 0\n1 0") == [(0.0, 0.0), (1.0, 0.0)]
   expect parse("0 0\n1 0").is_still()
-  expect parse("0 3\n1 3\n2 3").is_still()
-  expect not parse("0 3\n1 2\n2 3").is_still()
+  expect parse("0 0\n1 0\n2 0").is_still()
+  expect not parse("0 3\n1 0\n2 3").is_still()
 }
 
 test "a bad line is refused by its number" {
@@ -30,10 +30,24 @@ expect parse("") fails BadShape { mistake: :no_duration, .. }
 expect parse("1 0") fails BadShape { mistake: :no_duration, .. }
 expect parse("1 0\n1 1\n1 0") fails BadShape { mistake: :no_duration, .. }
 expect parse("0 0\n1 1") fails BadShape { mistake: :open_ended, .. }
+expect parse("0 3\n1 3\n2 3") fails BadShape { mistake: :never_stands, .. }
+expect parse("0 3\n1 2\n2 3") fails BadShape { mistake: :never_stands, .. }
+
+// Scaling would round this level to 0.
+expect parse("0 1e308\n1 5e-324\n2 1e308") fails BadShape { mistake: :never_stands, .. }
+
+test "a shape's other mistakes are found before it's found never to stand" {
+  expect parse("0 1\n1 x\n2 1") fails BadShape { mistake: :not_a_point, .. }
+  expect parse("0 1\n1 -1\n2 1") fails BadShape { mistake: :negative, .. }
+  expect parse("0 1\n2 2\n1 1") fails BadShape { mistake: :backward, .. }
+  expect parse("1 1\n1 1") fails BadShape { mistake: :no_duration, .. }
+  expect parse("0 1\n1 2") fails BadShape { mistake: :open_ended, .. }
+}
 
 test "any text gives a whole cycle, or is refused" (text: Text, readings: List<(u8, u8)>) {
   lines = readings.sorted().map(((time, level)) => "{time} {level}\n").join("")
-  points = parse(each(text, "0 7\n{lines}256 7")).points catch _ { return }
+  cycle = each(text, "0 7\n{lines}256 7", "0 7\n{lines}256 0\n257 7")
+  points = parse(cycle).points catch _ { return }
   expect points[0].phase == 0.0 and points[points.size - 1].phase == 1.0
   expect points.all(point => 0.0 <= point.level <= 1.0)
   for i in 1..points.size { expect points[i - 1].phase <= points[i].phase }

@@ -147,7 +147,9 @@ test "the calculation itself finds no growth without crouching" (
   swing = Swing { rope: between(0.1, 100.0, rope), friction: each(0.0, F64(friction) / 255.0) }
   rate = each(between(0.1, 1000.0, tempo), swing.passes_per_minute() / F64(1 + Int(tempo) % 9))
   expect swing.follow(shapes.parse(lopsided), rate, 0.0).verdict() is not :grows(_)
-  expect swing.follow(shapes.parse("0 1\n1 1"), rate, 0.1).verdict() is not :grows(_)
+
+  // This rider stays down, and stands for no time at all.
+  expect swing.follow(shapes.parse("0 0\n0 1\n1 1\n1 0"), rate, 0.1).verdict() is not :grows(_)
 }
 
 test "exact resonance with no friction and no crouch is too close to call" {
