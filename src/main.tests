@@ -580,3 +580,66 @@ test "a shape needn't start by standing" with scenarios {
       == CommandResult { stdout }
   })
 }
+
+test "a second --riders or --rope is refused, and doesn't drop the first" with scenarios {
+  with_tool(() => {
+    map = "- --rope 2.5 --friction 0.02 --width 41 --height 11"
+    riders = "--double-in 20 --slip 2 --riders 2.4 --riders 2.6"
+    expect run_command("{map} {riders}", input: rise_quickly)
+      == refusal("--riders was given twice (see --help)")
+    expect run_command("{map} --rope 2.5", input: rise_quickly)
+      == refusal("--rope was given twice (see --help)")
+  })
+}
+
+test "each option that the help gives a value can be given once, and not twice" with scenarios {
+  with_tool(() => {
+    values = Map.of_pairs([
+      ("--rope", ("2.5", "2")),
+      ("--friction", ("0.02", "0")),
+      ("--svg", ("a.svg", "b.svg")),
+      ("--ppm", ("a.ppm", "b.ppm")),
+      ("--slowest", ("10", "20")),
+      ("--fastest", ("40", "30")),
+      ("--deepest", ("0.5", "1")),
+      ("--width", ("8", "801")),
+      ("--height", ("4", "501")),
+      ("--double-in", ("20", "30")),
+      ("--slip", ("0", "2")),
+      ("--riders", ("2.4", "2.6")),
+    ])
+
+    once = values.map((option, pair) => "{option} {pair.0}").join(" ")
+    write_file("a.svg", "an earlier poster")
+    options = run_command("--help").stdout.lines().filter_map(line => {
+      [option, word, ..] = line.words().list() else return none
+      if option.starts_with("--") and word == word.upper_ascii() { "{option}" } else { none }
+    })
+
+    expect options.size == values.size
+    for option in options {
+      (same, other) = values.get(option) else panic("{option} needs values to try")
+      for arguments in [
+        "square {once} {option} {same}",
+        "square {once} {option}={other}",
+        "{option} {other} square {once}",
+      ] {
+        expect run_command(arguments) == refusal("{option} was given twice (see --help)")
+      }
+    }
+
+    expect run_command("square {once} still").exit_code == 2
+    expect read_file("a.svg") == "an earlier poster"
+    expect ["b.svg", "a.ppm", "b.ppm"].all(name => read_file_bytes(name) is none)
+    expect run_command("square {once}").exit_code == 0
+  })
+}
+
+test "a repeated --paper is harmless" with scenarios {
+  with_tool(() => {
+    once = run_command("square {small} --paper --ppm once.ppm")
+    expect once.exit_code == 0
+    expect run_command("square {small} --paper --ppm twice.ppm --paper") == once
+    expect saved_pixels("twice.ppm") == saved_pixels("once.ppm")
+  })
+}
