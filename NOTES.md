@@ -21,6 +21,7 @@
 10. `--paper` never changes the report, and without it both pictures are byte for byte what they
     were before it was added.
 11. A map is made only from a shape that stands at some point.
+12. No value on the command line is dropped for a later one.
 
 ## Other rules
 - The rope reaches the standing rider's center of mass, and a crouch makes it longer.
@@ -76,6 +77,7 @@
 ### Paper
 - `--paper` applies to every picture that the run saves. With neither `--svg` nor `--ppm`, it's bad
   input that names `--paper`. That's found after any other bad option, and before the shape is read.
+  Giving it twice is harmless.
 - Growing pixels have the screen's colors. The poster has the screen's size, layout and words.
 - The poster's page is pure white, and its words, axes, frame and drawing of one crouch are dark.
 - A ring is dark, and not in its tongue's hue. Numbers and bars keep their colors, in a dark outline.

@@ -245,7 +245,7 @@ fn run(options: Options) {
 }
 
 fn main() -> u8 {
-  options = cli.read<Options>("pumping") catch e { return cli.report(e) }
+  options = cli.read<Options>("pumping", reject_repeats: true) catch e { return cli.report(e) }
   run(options) catch failure {
     return match failure {
       :bad_input(message) => io.report(2, "pumping: {system.unquoted_line(message)}")

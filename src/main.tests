@@ -370,10 +370,12 @@ test "a bad request for advice names its option, and saves nothing" with scenari
       ("--slip", "-0.1 25.1 0.25 2% nan"),
       ("--riders", "0.09 100.1 -2 nan , 2.4, ,2.4 2.4,,2.6 2.4;2.6 2,2,2,2,2"),
     ] {
+      goal = if option == "--double-in" { "" } else { "--double-in 20" }
       for value in values.words().list() + [""] {
-        result = run_command("{rest} --deepest 0.01 --double-in 20 {option}={value}")
+        result = run_command("{rest} --deepest 0.01 {goal} {option}={value}")
         expect result.exit_code == 2 and result.stdout == ""
         expect result.stderr.starts_with("pumping: {option}")
+          and not result.stderr.contains("twice")
       }
     }
 
@@ -418,7 +420,8 @@ test "below its cards, the poster says just what the report's advice says" with 
       ("--double-in 20 --riders {long},{long},{long},{long}", 5),
       ("--double-in 20 --deepest 0.01", 0),
     ] {
-      stdout = run_command("square {small} --slowest 10 {options} --svg map.svg").stdout
+      slowest = if options.contains("--slowest") { "" } else { "--slowest 10" }
+      stdout = run_command("square {small} {slowest} {options} --svg map.svg").stdout
       printed = stdout.split_text("\n\n").get(2) else ""
       seen = advice_on_poster(viewer.view(read_file("map.svg") else panic("nothing was saved")))
       expect seen.join(" ") == printed.words().list().join(" ")
