@@ -22,6 +22,8 @@
     were before it was added.
 11. A map is made only from a shape that stands at some point.
 12. No value on the command line is dropped for a later one.
+13. A run that succeeds leaves its report and each picture whole, and a refused run changes no
+    existing file.
 
 ## Other rules
 - The rope reaches the standing rider's center of mass, and a crouch makes it longer.
@@ -51,6 +53,8 @@
 - A picture replaces an existing file, but not the shape's file, even one given by `< file`, or the
   same run's other picture. Such a run is refused before it changes any existing file. If both
   pictures name one new file, it's left holding the poster.
+- A picture that leads to where the report goes is bad input, found just after the shape is read.
+  `/dev/null` keeps nothing, so it can take the report and a picture.
 
 ### Advice
 - `--double-in` is a whole number of seconds from 1 to 3600. `--slip` is 0 to 25 percent, with at most

@@ -6,6 +6,7 @@ import ./band { Slip }
 import ./chart { Chart }
 import ./grid { Depth, Grid, Side, Tempo, meters }
 import ./palette { Medium }
+import ./place
 import ./ppm
 import ./report
 import ./shape { Shape }
@@ -141,7 +142,7 @@ fn read_shape(file: cli.FileOrDash) -> (Shape, Source) {
 // Whether the path leads to the source's file, under any name.
 fn Source.is_at(self, path: Path) -> Bool {
   match self {
-    :named(file) => io.is_same_file(path, file.path())
+    :named(file) => place.is_same(path, file.path())
     :redirected(input) => io.stat(path) is some(stat) and stat.is_same_file(input)
     :stream =>
       io.stat(path) is some(stat) and stat.kind is :file and io.is_same_file(path, "/dev/stdin")
@@ -154,6 +155,14 @@ fn refuse_to_overwrite(picture: cli.File?, kept: Source) {
   if is_same {
     name = if kept is :named(named) { "{named.text()}" } else { "standard input" }
     fail Failure.bad_input("saving {file.text()} would overwrite {name}")
+  }
+}
+
+fn refuse_to_spoil_report(picture: cli.File?) {
+  file = picture else return
+  has_report = place.has_report(file.path()) catch e { fail Failure.write_failed("{e}") }
+  if has_report {
+    fail Failure.bad_input("can't save {file.text()}, since the report goes there")
   }
 }
 
@@ -220,11 +229,16 @@ fn run(options: Options) {
   claim io.save.calls.size <= [options.svg, options.ppm].count(file => file is not none)
   claim never uses files except [files.read, io.save]
 
+  // A picture is only saved to a name that was found not to lead to the report.
+  claim before io.save(path, _) { place.has_report(path) returned false }
+
   swing = Swing { rope: options.rope, friction: options.friction }
   grid = choose_grid(options, swing)
   check_goal(options, grid)
   medium = choose_medium(options)
   (shape, source) = read_shape(options.shape)
+  refuse_to_spoil_report(options.svg)
+  refuse_to_spoil_report(options.ppm)
   check_names(options, source)
   map = chart.calculate(swing, shape, grid)
   crouches = tongues.gentlest(map)
