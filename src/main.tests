@@ -399,7 +399,7 @@ fn advice_on_poster(seen: viewer.Poster) -> List<Text> {
   texts = seen.all("text")
   heading = texts.first_where(text => text.words.starts_with("To double")) else return []
   expect texts.all(text => not text.words.contains(" per crouch") or text.y() < heading.y() - 30.0)
-  expect texts.all(text => seen.all("svg")[0].area().has(text.x(), text.y() + 10.0))
+  expect texts.all(text => seen.page.has(text.x(), text.y() + 10.0))
 
   var lines = Map<Int, List<Text>>()
   for text in texts.filter(text => text.y() >= heading.y()).sorted_by(text => text.x()) {

@@ -254,7 +254,6 @@ fn is_hue_of(crouch: Crouch, color: Str) -> Bool {
 
 test "each crouch has a card of its own on the page, with its own numbers" {
   (_, crouches, seen) = draw(shape.parse(square), crowded)
-  page = seen.all("svg")[0].area()
   title = seen.text("The gentlest successful crouch in each tongue:")
   badges = seen.all("circle").filter(circle => circle.y() > title.y())
   expect badges.size == crouches.size
@@ -271,7 +270,7 @@ test "each crouch has a card of its own on the page, with its own numbers" {
         "{tongue} {if tongue == 1 { "pass" } else { "passes" }} per crouch{note}",
       ]
     expect is_hue_of(crouch, badges[i].attribute("fill"))
-    expect page.has(card.left + card.width, card.top + card.height)
+    expect seen.page.has(card.left + card.width, card.top + card.height)
   }
 }
 
@@ -427,4 +426,44 @@ test "on paper each ring, number and bar stands out from the page" {
     expect viewer.contrast(outline.attribute("stroke"), "#ffffff") > 7.0
     expect outline.number("stroke-width") >= core.number("stroke-width") + 3.0
   }
+}
+
+// A poster with a card for each tongue. If there's a goal, those that are true have a crouch
+// advised.
+fn poster_with(is_advised: [Bool], goal: Goal?, medium: Medium) -> Poster {
+  grid = Grid { slowest: 900, fastest: 1000, deepest: 1, width: 8, height: 4 }
+  crouches = List.filled_by(is_advised.size, i => {
+    (column, row, growth) = (i % 8, 1 + i % 3, Growth { tongue: i + 1, gain: 1.1 })
+    Crouch { row, column, tempo: grid.tempo(column), depth: grid.depth(row), growth }
+  })
+
+  answers = List.filled_by(crouches.size, i => {
+    Crouch { row, column, tempo, depth, .. } = crouches[i]
+    band = Band { first: column, last: column }
+    beat = Beat { row, column, tempo, depth, band, seconds: 1.0 }
+    Answer { tongue: i + 1, beat: if is_advised[i] { beat } else { none } }
+  })
+
+  still = shape.parse("0 0\n1 0")
+  map = chart.calculate(sample_swing, still, grid)
+  advised = goal.map(asked => Advice { goal: asked, answers })
+  viewer.view(poster(sample_swing, still, map, crouches, advised, medium))
+}
+
+test "whatever is on it, a poster for paper fills the width of a sheet, and no more" (
+  is_advised: List<Bool>,
+  goal: Goal?,
+) {
+  // A4 is narrower than Letter, and Letter is shorter. This leaves half an inch on each side.
+  whole = poster_with(is_advised, goal, :paper).all("svg")[0]
+  expect 170.0 < whole.millimeters("width") <= 210.0 - 25.4
+  if is_advised.size <= 12 { expect whole.millimeters("height") <= 279.4 - 25.4 }
+}
+
+test "a poster for the screen has a pixel for each of its units" (
+  is_advised: List<Bool>,
+  goal: Goal?,
+) {
+  seen = poster_with(is_advised, goal, :screen)
+  expect seen.all("svg")[0].area() == seen.page
 }

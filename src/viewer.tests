@@ -105,13 +105,26 @@ fn is_hidden(elements: [Element], at: Int) -> Bool {
 
 fn is_backdrop(element: Element) -> Bool { element.attribute("width") == "100%" }
 
-pub data Poster { elements: List<Element>, frame: Area, patches: List<(Area, Text)> }
+// A length with no unit is in pixels, of which an inch has 96.
+pub fn Element.millimeters(self, name: Str) -> F64 {
+  length = @attribute(name)
+  if length.strip_suffix("mm") is some(digits) {
+    number(digits)
+  } else {
+    number(length) * 25.4 / 96.0
+  }
+}
+
+pub data Poster { elements: List<Element>, page: Area, frame: Area, patches: List<(Area, Text)> }
 
 pub fn view(page: Str) -> Poster {
   elements = elements_of(page)
   [whole, map] = elements.filter(element => element.tag == "svg") else panic("there's no map")
-  expect numbers(whole.attribute("viewBox"))
-    == [0.0, 0.0, whole.number("width"), whole.number("height")]
+  [left, top, width, height] = numbers(whole.attribute("viewBox")) else panic("no viewBox")
+  expect left == 0.0 and top == 0.0
+
+  // Its stated size is in proportion, to a hundredth of a millimeter.
+  expect whole.millimeters("height").is_near(whole.millimeters("width") * height / width, 0.01)
 
   for at, element in elements {
     if at > 0 and element.tag is "svg" | "rect" | "circle" | "text" and not is_backdrop(element) {
@@ -138,7 +151,7 @@ pub fn view(page: Str) -> Poster {
     }
   }
 
-  Poster { elements, frame, patches }
+  Poster { elements, page: Area { left, top, width, height }, frame, patches }
 }
 
 pub fn Poster.all(self, tag: Str) -> List<Element> { @elements.filter(each => each.tag == tag) }

@@ -95,6 +95,7 @@ def check(browser, shape, options, sheets):
 
 
 EXAMPLE = "0 0\n0.7 1\n1 1\n1.25 0\n1.6 0\n"
+SQUARE = "0 0\n0 1\n1 1\n1 0\n2 0\n"
 ADVICE = "--double-in 20 --slip 2 --riders 2.4,2.6"
 NARROW = "--slowest 34 --fastest 40 --deepest 0.5 --width 61 --height 26"
 
@@ -103,5 +104,7 @@ try:
     check(browser, EXAMPLE, "--friction 0.02", sheets=1)
     check(browser, EXAMPLE, f"--friction 0.02 {ADVICE}", sheets=1)
     check(browser, EXAMPLE, f"--friction 0.02 {NARROW} {ADVICE}", sheets=1)
+    check(browser, "0 0\n1 0\n", "--friction 0 --width 2 --height 2", sheets=1)
+    check(browser, SQUARE, "--friction 0 --slowest 0.7 --double-in 600", sheets=2)
 finally:
     browser.close()
