@@ -82,6 +82,7 @@
 - `--paper` applies to every picture that the run saves. With neither `--svg` nor `--ppm`, it's bad
   input that names `--paper`. That's found after any other bad option, and before the shape is read.
   Giving it twice is harmless.
-- Growing pixels have the screen's colors. The poster has the screen's size, layout and words.
+- Growing pixels have the screen's colors. The poster has the screen's layout and words, scaled to fit
+  the width of a sheet. A very tall one runs on to the next sheet, and the break can cut a line.
 - The poster's page is pure white, and its words, axes, frame and drawing of one crouch are dark.
 - A ring is dark, and not in its tongue's hue. Numbers and bars keep their colors, in a dark outline.

@@ -18,6 +18,7 @@ const frame_height = 501
 const bottom = top + frame_height
 
 const page_width = 1170
+const printed_width = 180  // millimeters, which fit within the margins of upright A4 and Letter
 const panel_left = 920
 const panel_width = 220
 
@@ -354,6 +355,17 @@ fn advice_table(
   (parts, line_y + answer_height + 6)
 }
 
+// A browser only shrinks a page so far to print it, so one for paper states a size that fits.
+fn stated_size(page_height: Int, medium: Medium) -> (Text, Text) {
+  match medium {
+    :screen => ("{page_width}", "{page_height}")
+    :paper => {
+      printed_height = F64(printed_width * page_height) / F64(page_width)
+      ("{printed_width}mm", "{printed_height.to_fixed(2)}mm")
+    }
+  }
+}
+
 pub fn poster(
   swing: Swing,
   shape: Shape,
@@ -374,8 +386,9 @@ pub fn poster(
   beats = advised.map(advice => advice.answers.filter_map(answer => answer.beat)) else []
   bars = beats.map(beat => bar_of(chart.grid, beat))
   bar_entry: Html = if bars.is_empty() { "" } else { bar_key() }
+  (width, height) = stated_size(page_height, medium)
   page: Html = """
-    <svg xmlns="http://www.w3.org/2000/svg" width="{page_width}" height="{page_height}"
+    <svg xmlns="http://www.w3.org/2000/svg" width="{width}" height="{height}"
       viewBox="0 0 {page_width} {page_height}" font-family="Helvetica, Arial, sans-serif"
       font-size="14" fill="{theme(medium).plain}">
     <title>When pumping works</title>

@@ -391,9 +391,16 @@ fn without_colors(element: viewer.Element) -> viewer.Element {
   bare
 }
 
-test "a poster for paper has the screen's size, layout and words" {
-  expect full_poster(:paper).elements.map(without_colors)
-    == full_poster(:screen).elements.map(without_colors)
+test "a poster for paper has the screen's layout and words" {
+  (paper, screen) = (full_poster(:paper), full_poster(:screen))
+
+  // Only its stated size differs.
+  var resized = copy paper.elements
+  for name in ["width", "height"] {
+    resized[0].attributes[name] = screen.elements[0].attribute(name)
+  }
+
+  expect resized.map(without_colors) == screen.elements.map(without_colors)
 }
 
 test "on paper the page is white, and every word and line is dark" {

@@ -90,8 +90,11 @@ def check(browser, shape, options, sheets):
         shown = windows(browser.print("map.svg", sheet))
         case = (options, sheet, shown)
         assert all(across > width - 0.5 for across, _ in shown), case
-        assert sum(down for _, down in shown) > height - 0.5, case
         assert len(shown) == sheets, case
+
+        # Chromium moves on by a whole number of pixels, so each break can skip up to one.
+        pixel = width / (180 / 25.4 * 96)
+        assert sum(down for _, down in shown) + (sheets - 1) * pixel > height - 0.5, case
 
 
 EXAMPLE = "0 0\n0.7 1\n1 1\n1.25 0\n1.6 0\n"
