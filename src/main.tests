@@ -646,3 +646,31 @@ test "a repeated --paper is harmless" with scenarios {
     expect saved_pixels("twice.ppm") == saved_pixels("once.ppm")
   })
 }
+
+const in_step = "The times hold once the swing is in step with the crouching. "
+  + "A start that's out of step can take much longer."
+
+test "a poster that advises a crouch says when its time holds, and the report stays the same"
+    with scenarios {
+  with_tool(() => {
+    ranges = "--slowest 34 --fastest 40 --deepest 0.5 --width 61 --height 26"
+    map = "- --rope 2.5 --friction 0.02 {ranges} --double-in 20 --slip 2 --riders 2.4,2.6"
+    stdout = """
+      Rope 2.5 m, friction 0.02 per second. Left alone, it swings there and back 18.9 times a minute.
+      Mapped 34 to 40 crouches a minute, up to 0.5 m deep, in 61 by 26 pixels.
+
+      The gentlest successful crouch in each tongue:
+      Tongue  Crouches/min  Depth (m)  Gain per crouch  Pixel (x,y)
+           1        37.584   0.060000           1.380%        37,22
+
+      To double the swing within 20 s, up to 2% off tempo (rope 2.5, 2.4, 2.6 m):
+      Tongue  Crouches/min  Depth (m)   Doubles in (s)  Pixel (x,y)
+           1        36.679   0.320000             18.3         28,9
+
+      """
+    for pictures in ["--paper --svg map.svg", "--svg map.svg"] {
+      expect run_command("{map} {pictures}", input: rise_quickly) == CommandResult { stdout }
+      expect advice_on_poster(saved_poster("map.svg")).last() == in_step
+    }
+  })
+}
