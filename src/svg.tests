@@ -474,3 +474,27 @@ test "a poster for the screen has a pixel for each of its units" (
   seen = poster_with(is_advised, goal, :screen)
   expect seen.all("svg")[0].area() == seen.page
 }
+
+test "a poster says when its times hold just if it advises a crouch, clear of all else" (
+  is_advised: List<Bool>,
+  goal: Goal?,
+) {
+  seen = poster_with(is_advised, goal, each(Medium.all))
+  if goal is none or not is_advised.has(true) {
+    expect seen.all("text").all(text => not text.words.contains("in step"))
+    return
+  }
+
+  line = seen.text(
+    "The times hold once the swing is in step with the crouching. "
+      + "A start that's out of step can take much longer."
+  )
+  expect viewer.contrast(line.fill, seen.page_color()) > 7.0
+
+  // Its letters reach less than their size above the baseline, and are half that wide on average.
+  size = line.number("font-size")
+  expect size >= 14.0 and line.x() == seen.frame.left
+  expect seen.page.has(line.x() + 0.6 * size * F64(line.words.size), line.y() + size)
+  for circle in seen.all("circle") { expect circle.y() + circle.number("r") < line.y() - size }
+  expect seen.all("text").count(text => text.y() + 8.0 > line.y() - size) == 1
+}
