@@ -19,11 +19,12 @@
 9. With `--paper`, wherever the map says that the swing doesn't grow, it's pure white, in both
    pictures.
 10. `--paper` never changes the report, and without it both pictures are byte for byte what they
-    were before it was added.
+    were before it was added, apart from rule 14's line and the room for it.
 11. A map is made only from a shape that stands at some point.
 12. No value on the command line is dropped for a later one.
 13. A run that succeeds leaves its report and each picture whole, and a refused run changes no
     existing file.
+14. A poster that advises a crouch says when its time holds.
 
 ## Other rules
 - The rope reaches the standing rider's center of mass, and a crouch makes it longer.
@@ -76,6 +77,9 @@
 - The poster draws each advised band as a bar, with its tempo marked, and repeats the report's advice
   below the cards. A ring's number keeps clear of the bars, so it may move or be left out. The PPM
   shows no advice.
+- If any crouch is advised, both posters end with this line, which the report doesn't have: "The
+  times hold once the swing is in step with the crouching. A start that's out of step can take much
+  longer."
 - If no pixel of the main map grows, nothing is added to the report or the poster.
 
 ### Paper

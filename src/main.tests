@@ -394,6 +394,9 @@ test "asking for advice changes neither the PPM nor the gentlest crouches" with 
   })
 }
 
+const in_step = "The times hold once the swing is in step with the crouching. "
+  + "A start that's out of step can take much longer."
+
 // The poster's lines of words from the advice's heading down, each read from left to right.
 fn advice_on_poster(seen: viewer.Poster) -> List<Text> {
   texts = seen.all("text")
@@ -409,7 +412,8 @@ fn advice_on_poster(seen: viewer.Poster) -> List<Text> {
   lines.entry_list().sorted_by(line => line.key).map(line => line.value.join(" "))
 }
 
-test "below its cards, the poster says just what the report's advice says" with scenarios {
+test "below its cards, the poster repeats the report's advice, and only adds when it holds"
+    with scenarios {
   with_tool(() => {
     long = "2.4000000000000004"
     for (options, lines) in [
@@ -418,13 +422,17 @@ test "below its cards, the poster says just what the report's advice says" with 
       ("--double-in 20 --slip 2.5 --slowest 34 --fastest 37.5", 3),
       ("--double-in 60 --slowest 3 --deepest 2.5", 8),
       ("--double-in 20 --riders {long},{long},{long},{long}", 5),
+      ("--double-in 1", 4),
       ("--double-in 20 --deepest 0.01", 0),
     ] {
       slowest = if options.contains("--slowest") { "" } else { "--slowest 10" }
       stdout = run_command("square {small} {slowest} {options} --svg map.svg").stdout
       printed = stdout.split_text("\n\n").get(2) else ""
       seen = advice_on_poster(viewer.view(read_file("map.svg") else panic("nothing was saved")))
-      expect seen.join(" ") == printed.words().list().join(" ")
+      has_time = printed.lines()
+        .any(line => line.words().first()?.to_int() is not none and not line.contains("none"))
+      expect seen.join(" ")
+        == printed.words().list().join(" ") + if has_time { " {in_step}" } else { "" }
       expect seen.size >= lines and seen.all(line => line.size <= 110)
       expect stdout.ends_with("map)\n") or not options.contains("37.5")
     }
@@ -646,9 +654,6 @@ test "a repeated --paper is harmless" with scenarios {
     expect saved_pixels("twice.ppm") == saved_pixels("once.ppm")
   })
 }
-
-const in_step = "The times hold once the swing is in step with the crouching. "
-  + "A start that's out of step can take much longer."
 
 test "a poster that advises a crouch says when its time holds, and the report stays the same"
     with scenarios {

@@ -28,6 +28,7 @@ const card_width = 268
 const card_height = 72
 
 const answer_height = 30
+const caveat_height = 42
 const longest_heading = 110  // characters
 
 // The colors of the page, and of the words and lines on it, from the boldest to the faintest.
@@ -327,7 +328,15 @@ fn answer_cells(grid: Grid, answer: Answer, medium: Medium) -> Html {
   "<g font-size='16' fill='{theme(medium).bold}'>{cells}</g>{mark}"
 }
 
-// What was asked, and each tongue's answer, from `y` down. Returns the y below them too.
+fn caveat(y: Int) -> Html {
+  """
+    <text x="{left}" y="{y}" font-size="15">The times hold once the swing is in step with the crouching. A start that's out of step can take much longer.</text>
+
+    """
+}
+
+// What was asked, each tongue's answer, and when the times hold, from `y` down. Returns the y below
+// them too.
 fn advice_table(
   swing: Swing,
   grid: Grid,
@@ -350,6 +359,11 @@ fn advice_table(
     line_y += answer_height
     cells: Html = "{badge(answer.tongue, medium)}{answer_cells(grid, answer, medium)}"
     parts.push("<g transform='translate({left + 11} {line_y})'>{cells}</g>\n")
+  }
+
+  if advice.answers.any(answer => answer.beat is not none) {
+    line_y += caveat_height
+    parts.push(caveat(line_y))
   }
 
   (parts, line_y + answer_height + 6)

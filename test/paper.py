@@ -2,6 +2,7 @@
 """Checks the built program's pictures with and without --paper, up to the largest size."""
 import hashlib
 import os
+import re
 import subprocess
 import xml.etree.ElementTree as ElementTree
 from pathlib import Path
@@ -22,8 +23,15 @@ def patches(poster):
     return [(path.get("d"), bytes.fromhex(path.get("fill")[1:])) for path in paths]
 
 
+def without_caveat(poster):
+    """Takes out any line on when the times hold, and the room that's made for it."""
+    rest, count = re.subn(rb"<text [^>]*>The times hold [^<]*</text>\n", b"", poster)
+    height = int(ElementTree.fromstring(poster).get("height"))
+    return rest.replace(b'%d"' % height, b'%d"' % (height - 42 * count), 2)
+
+
 def check(options):
-    """Returns a hash of the screen's two pictures."""
+    """Returns a hash of the screen's two pictures, apart from that line."""
     report, poster, ppm = run(options)
     paper_report, paper_poster, paper_ppm = run(options, "--paper")
     assert paper_report == report
@@ -36,7 +44,7 @@ def check(options):
     for at in range(start, len(ppm), 3):
         color = ppm[at : at + 3]
         assert paper_ppm[at : at + 3] == ON_PAPER.get(color, color), at
-    return hashlib.sha256(poster + ppm).hexdigest()[:16]
+    return hashlib.sha256(without_caveat(poster) + ppm).hexdigest()[:16]
 
 
 Path("square").write_text("0 0\n0 1\n1 1\n1 0\n2 0\n")
