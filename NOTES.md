@@ -1,9 +1,7 @@
 # Notes
 
 ## Open questions
-1. What color should "too close to call" be on paper? On the screen it's white, and `--paper` gives
-   white to the pixels that don't grow. The ticket doesn't say, but rule 3 needs the two to differ,
-   so for now it's a middle gray, in both pictures and in the key.
+None.
 
 ## Rules that must always hold
 1. With no crouching, the swing is never shown gaining height.
@@ -88,5 +86,6 @@
   Giving it twice is harmless.
 - Growing pixels have the screen's colors. The poster has the screen's layout and words, scaled to fit
   the width of a sheet. A very tall one runs on to the next sheet, and the break can cut a line.
+- Too close to call is a middle gray, in both pictures and in the key.
 - The poster's page is pure white, and its words, axes, frame and drawing of one crouch are dark.
 - A ring is dark, and not in its tongue's hue. Numbers and bars keep their colors, in a dark outline.

@@ -77,3 +77,6 @@ No bug found. This looked where the review above didn't.
    --friction 0 --slowest 0.3 --fastest 2 --width 4000 --height 4000` makes one of 17 MB. It's
    well-formed and Chromium shows it, but librsvg, at its default limits, gives "Premature end of
    data". The example at 4000 by 4000 loads.
+
+## 2027-01-07, the owner's answers
+Points 1, 2, 3, 6 and 7 were faults, and are mended. Points 4, 5, 8 and 9 stay as built.
