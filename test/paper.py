@@ -2,7 +2,6 @@
 """Checks the built program's pictures with and without --paper, up to the largest size."""
 import hashlib
 import os
-import re
 import subprocess
 import xml.etree.ElementTree as ElementTree
 from pathlib import Path
@@ -10,10 +9,24 @@ from pathlib import Path
 DARK_BLUE, WHITE, GRAY = bytes([16, 23, 42]), bytes([255, 255, 255]), bytes([128, 128, 128])
 ON_PAPER = {DARK_BLUE: WHITE, WHITE: GRAY}
 
+# For each set of options, a hash of the screen's two pictures, and one of those for paper. When a
+# picture is meant to change, look at the new one, and then copy its hash from the failure.
+SWING = "--rope 2.5 --friction 0.05"
+SMALL = f"{SWING} --width 61 --height 21"
+PINNED = {
+    SMALL: ("bb58837b2715249d", "c8faa99f1e4b6a00"),
+    f"{SMALL} --slowest 5 --deepest 2 --double-in 20 --slip 2":
+        ("04215ec7fc4c40c5", "9616fa25c774b244"),
+    f"{SMALL} --deepest 0.01": ("5c3b572b1c8c95ad", "b986974ff0966b6c"),
+    "--rope 3 --friction 0.01 --slowest 6 --fastest 40 --deepest 1.5 --width 181 --height 16 "
+    "--double-in 45 --slip 0.50 --riders 2.98,3.02,2.990,3.01":
+        ("f50d4378554b89b3", "3338fdd9e57a4dfa"),
+}
+
 
 def run(*options):
     """Returns the report, the poster and the PPM. The shape's name comes right after the options."""
-    arguments = " ".join([*options, "square --rope 2.5 --friction 0.05 --svg map.svg --ppm map.ppm"])
+    arguments = " ".join([*options, "square --svg map.svg --ppm map.ppm"])
     report = subprocess.check_output([os.environ["PROGRAM"], *arguments.split()])
     return report, Path("map.svg").read_bytes(), Path("map.ppm").read_bytes()
 
@@ -23,15 +36,12 @@ def patches(poster):
     return [(path.get("d"), bytes.fromhex(path.get("fill")[1:])) for path in paths]
 
 
-def without_caveat(poster):
-    """Takes out any line on when the times hold, and the room that's made for it."""
-    rest, count = re.subn(rb"<text [^>]*>The times hold [^<]*</text>\n", b"", poster)
-    height = int(ElementTree.fromstring(poster).get("height"))
-    return rest.replace(b'%d"' % height, b'%d"' % (height - 42 * count), 2)
+def short_hash(pictures):
+    return hashlib.sha256(pictures).hexdigest()[:16]
 
 
 def check(options):
-    """Returns a hash of the screen's two pictures, apart from that line."""
+    """Checks that --paper only swaps two of the map's colors, and returns the two hashes."""
     report, poster, ppm = run(options)
     paper_report, paper_poster, paper_ppm = run(options, "--paper")
     assert paper_report == report
@@ -44,15 +54,13 @@ def check(options):
     for at in range(start, len(ppm), 3):
         color = ppm[at : at + 3]
         assert paper_ppm[at : at + 3] == ON_PAPER.get(color, color), at
-    return hashlib.sha256(without_caveat(poster) + ppm).hexdigest()[:16]
+    return short_hash(poster + ppm), short_hash(paper_poster + paper_ppm)
 
 
 Path("square").write_text("0 0\n0 1\n1 1\n1 0\n2 0\n")
 
-# These hashes were taken from the program as it was before it had --paper.
-small = "--width 61 --height 21"
-assert check(small) == "bb58837b2715249d"
-assert check(f"{small} --slowest 5 --deepest 2 --double-in 20 --slip 2") == "5796b5db7a8cf0b7"
-assert check(f"{small} --deepest 0.01") == "5c3b572b1c8c95ad"
+for options, pinned in PINNED.items():
+    hashes = check(options)
+    assert hashes == pinned, (options, hashes)
 
-check("--width 4000 --height 4000")
+check(f"{SWING} --width 4000 --height 4000")
