@@ -2,7 +2,8 @@
 """Sends the report and the pictures to each mix of files, pipes and terminals, by each name.
 
 If they all have places of their own, each has to arrive whole. Otherwise the run has to be refused,
-and to leave every place as it was.
+and to leave every place as it was. The simulated machine has no such names for its output, so
+they're tried here. For the shape's file, see overwriting.py.
 """
 import errno
 import fcntl
@@ -15,10 +16,10 @@ import tempfile
 import termios
 import tty
 from pathlib import Path
+from string import Template
 
 Path("shape").write_text("0 0\n0 1\n1 1\n1 0\n2 0\n")
-OPTIONS = "--rope 2.5 --friction 0.05 --width 8 --height 4"
-COMMAND = f'exec "$PROGRAM" ../shape {OPTIONS}'
+COMMAND = 'exec "$PROGRAM" --rope 2.5 --friction 0.05 --width 8 --height 4'
 FILES = {"out": b"", "log": b"an earlier report\n"}
 
 # The place that each name leads to. Standard error is on the program's own terminal.
@@ -68,8 +69,8 @@ def drain(streams):
     return received
 
 
-def run(arguments, setup=":"):
-    """Returns the exit code, and what's in each place afterward."""
+def run(arguments, setup=":", shape="../shape"):
+    """Returns the exit code, what's in each place afterward, and the shell's variables."""
     streams = {
         "pipe": os.pipe(),
         "socket": [end.detach() for end in socket.socketpair()],
@@ -92,7 +93,7 @@ def run(arguments, setup=":"):
             "OTHER_TERMINAL": os.ttyname(other),
         }
         program = subprocess.Popen(
-            ["bash", "-c", f"{setup}; {COMMAND} {arguments}"],
+            ["bash", "-c", f"{setup}; {COMMAND} {shape} {arguments}"],
             cwd=folder,
             env={**os.environ, **variables},
             stdin=subprocess.DEVNULL,
@@ -104,20 +105,25 @@ def run(arguments, setup=":"):
         for writer in writers:
             os.close(writer)
         received = drain(streams)
-        return program.wait(), received | {file: (folder / file).read_bytes() for file in FILES}
+        code = program.wait()
+        return code, received | {file: (folder / file).read_bytes() for file in FILES}, variables
 
 
-_, whole = run("--svg out --ppm log >&$PIPE")
+_, whole, _ = run("--svg out --ppm log >&$PIPE")
 REPORT, PICTURES = whole["pipe"], {"--svg": whole["out"], "--ppm": whole["log"]}
 assert REPORT.startswith(b"Rope") and PICTURES["--svg"].endswith(b"</svg>\n")
 BEFORE = dict.fromkeys(whole, b"") | FILES
 
 
-def check_refused(arguments, words, setup=":"):
-    code, after = run(arguments, setup)
-    message, after["terminal"] = after["terminal"].decode("latin-1"), b""
-    assert code == 2 and after == BEFORE, arguments
-    assert message.count("\n") == 1 and all(word in message for word in words), (arguments, message)
+def check_refused(arguments, reason, **how):
+    """The reason may have the shell's variables in it, as the arguments may."""
+    code, after, variables = run(arguments, **how)
+    message = f"pumping: {Template(reason).substitute(variables)}\n".encode()
+    assert (code, after) == (2, BEFORE | {"terminal": message}), (arguments, how, after["terminal"])
+
+
+def report_goes_to(name):
+    return f"can't save {name}, since the report goes there"
 
 
 def check(redirection, names):
@@ -128,14 +134,14 @@ def check(redirection, names):
     # What's thrown away can't be spoiled.
     clashes = [name for option, name in names.items() if places[option] == report_place != "nowhere"]
     if clashes:
-        check_refused(arguments, ["report", clashes[0].split("$")[0]])
+        check_refused(arguments, report_goes_to(clashes[0]))
     elif len(set(places.values())) < len(places):
-        check_refused(arguments, ["would overwrite"])
+        check_refused(arguments, f"saving {names['--ppm']} would overwrite {names['--svg']}")
     else:
         expected = BEFORE | {place: PICTURES[option] for option, place in places.items()}
         expected[report_place] = BEFORE.get(report_place, b"") + REPORT
         expected.pop("nowhere", None)
-        assert run(arguments) == (0, expected), arguments
+        assert run(arguments)[:2] == (0, expected), arguments
 
 
 for redirection, place in REDIRECTIONS.items():
@@ -150,6 +156,14 @@ for redirection, place in REDIRECTIONS.items():
 # These names are only tried as the report's, since a pipe of its own can't take a picture, and a
 # save parts a hard link from its file.
 for option in PICTURES:
-    check_refused(f"{option} /dev/fd/$PIPE >&$PIPE", ["report", "/dev/fd/"])
-    check_refused(f"{option} second_name >> log", ["report", "second_name"], "ln log second_name")
-    check_refused(f"{option} named_pipe 1<> named_pipe", ["report", "named_pipe"], "mkfifo named_pipe")
+    for name, redirection, setup in [
+        ("/dev/fd/$PIPE", ">&$PIPE", ":"),
+        ("second_name", ">> log", "ln log second_name"),
+        ("named_pipe", "1<> named_pipe", "mkfifo named_pipe"),
+    ]:
+        check_refused(f"{option} {name} {redirection}", report_goes_to(name), setup=setup)
+
+# The report is kept just the same when the shape comes from standard input.
+for option in PICTURES:
+    for name, redirection in [("out", "> out"), ("log", ">> log"), ("/dev/stdout", ">&$PIPE")]:
+        check_refused(f"{option} {name} {redirection}", report_goes_to(name), shape="- < ../shape")
