@@ -1,7 +1,6 @@
 import ./grid { Grid, meters }
 import ./reference
-
-const square = "0 0\n0 1\n1 1\n1 0\n2 0"
+import ./samples { sawtooth, square }
 
 // The pixel's tongue and time if it's dependable, worked out from the rule's own words.
 fn plain_time(maps: [Chart], goal: Goal, row: Int, column: Int) -> (Int, F64)? {
@@ -89,7 +88,7 @@ expect run_starts([none, 3, 3, 2, 2, none, 2]) == [0, 1, 1, 3, 3, 5, 6]
 
 test "the plain swing doubles in the advised time, on every rope and all across the band" {
   grid = Grid { slowest: 14, fastest: 48, deepest: 1.5, width: 120, height: 16 }
-  (swing, crouch_shape) = (Swing { rope: 2.0, friction: 0.02 }, shape.parse("0 0\n1 1\n1 0"))
+  (swing, crouch_shape) = (Swing { rope: 2.0, friction: 0.02 }, shape.parse(sawtooth))
   goal = Goal { seconds: 15, slip: 1.5, riders: [1.95, 2.1] }
   beats = checked_advice(swing, crouch_shape, grid, goal).filter_map(answer => answer.beat)
   expect beats.size == 2

@@ -1,9 +1,8 @@
 import math { pi }
 import ./reference
+import ./samples { square, still }
 import ./shape as shapes
 import ./swing { Growth }
-
-const square = "0 1\n1 1\n1 0\n2 0\n2 1"
 
 fn sketch(chart: Chart) -> List<Text> {
   chart.rows.reversed().map(
@@ -91,5 +90,5 @@ test "a rider who doesn't crouch is painted as not growing, even at an exact res
   grid = Grid { slowest: 20, fastest: 40, deepest: 0.5, width: 2, height: 2 }
   expect swing.follow(shapes.parse(square), 40.0, 0.0).verdict() == :too_close
   expect sketch(calculate(swing, shapes.parse(square), grid))[1] == ".."
-  expect sketch(calculate(swing, shapes.parse("0 0\n1 0"), grid)) == ["..", ".."]
+  expect sketch(calculate(swing, shapes.parse(still), grid)) == ["..", ".."]
 }

@@ -2,13 +2,13 @@
 import codec
 import server/scenarios { CommandResult, read_file, read_file_bytes, run_command, write_file }
 import ./palette { Color }
+import ./samples { rise_quickly, sawtooth, square, still }
 import ./viewer
 
-const square = "0 0\n0 1\n1 1\n1 0\n2 0\n"
 const small = "--rope 2.5 --friction 0.05 --width 61 --height 21"
 
 fn with_tool(scene: fn()) {
-  files = [("square", square), ("still", "0 0\n1 0\n"), ("bad", "0 0\n1 x\n")]
+  files = [("square", square), ("still", still), ("bad", "0 0\n1 x\n")]
   scenarios.run(main, autostart: false, files: files.map(x => (x.0, x.1.bytes)), scene)
 }
 
@@ -127,7 +127,7 @@ fn saved_pixels(name: Str, width: Size = 61, height: Size = 21) -> List<List<Col
 
 test "each reported pixel is the lowest of its tongue's colors in the PPM" with scenarios {
   with_tool(() => {
-    result = run_command("- {small} --deepest 2 --ppm map.ppm", input: "0 0\n1 1\n1 0")
+    result = run_command("- {small} --deepest 2 --ppm map.ppm", input: sawtooth)
     rows = saved_pixels("map.ppm")
     lines = result.stdout.lines()[5..]
     expect lines.size >= 3
@@ -210,8 +210,6 @@ test "the SVG is saved beside the PPM" with scenarios {
     expect poster.contains("Rope 2.5 m, friction 0.05 per second.")
   })
 }
-
-const rise_quickly = "0 0\n0.7 1\n1 1\n1.25 0\n1.6 0\n"
 
 test "the README's example gets a crouch that three riders can follow" with scenarios {
   with_tool(() => {
@@ -333,7 +331,7 @@ test "a rider who's too unlike the others leaves no advice" with scenarios {
 test "a map on which nothing grows gets no advice" with scenarios {
   with_tool(() => {
     map = "- --rope 2 --friction 0 --width 21 --height 6"
-    result = run_command("{map} --double-in 3600 --slip 1", input: "0 0\n1 0\n")
+    result = run_command("{map} --double-in 3600 --slip 1", input: still)
     stdout = """
       Rope 2 m, friction 0 per second. Left alone, it swings there and back 21.1 times a minute.
       Mapped 8.8 to 47 crouches a minute, up to 0.4 m deep, in 21 by 6 pixels.

@@ -1,3 +1,4 @@
+import ./samples { sawtooth }
 import ./swing { Swing }
 import ./shape
 
@@ -8,7 +9,7 @@ fn colors_of(picture: [u8]) -> List<Color> {
 
 test "on paper, dark blue turns white, white turns gray, and the tongues keep their colors" {
   grid = Grid { slowest: 10, fastest: 45, deepest: 1, width: 120, height: 30 }
-  map = chart.calculate(Swing { rope: 2.0, friction: 0.01 }, shape.parse("0 0\n1 1\n1 0"), grid)
+  map = chart.calculate(Swing { rope: 2.0, friction: 0.01 }, shape.parse(sawtooth), grid)
   (screen, paper) = (colors_of(encode(map, :screen)), colors_of(encode(map, :paper)))
   dark_blue = Color { red: 16, green: 23, blue: 42 }
   white = Color { red: 255, green: 255, blue: 255 }

@@ -1,9 +1,9 @@
 import ./chart
 import ./grid { Tempo }
 import ./reference
+import ./samples { crouch_at, square, still }
 import ./shape
 import ./svg
-import ./swing { Growth }
 
 test percent {
   1.0000001 => "<0.001%"
@@ -31,12 +31,12 @@ test "a map that ends short of a tongue's tip says so, however narrow it is" (
     height: 21,
   }
 
-  square = shape.parse("0 0\n0 1\n1 1\n1 0\n2 0")
-  map = chart.calculate(sample_swing, square, grid)
+  crouch_shape = shape.parse(square)
+  map = chart.calculate(sample_swing, crouch_shape, grid)
   crouches = tongues.gentlest(map)
   expect crouches.size == 1
   expect text(sample_swing, grid, crouches).ends_with("(at the side of the map)\n")
-  expect svg.poster(sample_swing, square, map, crouches).contains(" side</text>")
+  expect svg.poster(sample_swing, crouch_shape, map, crouches).contains(" side</text>")
 }
 
 test "the swing that's described keeps time with the plain swing, when that's left alone" (
@@ -44,7 +44,7 @@ test "the swing that's described keeps time with the plain swing, when that's le
   friction: u8,
 ) {
   swing = Swing { rope: 0.1 + F64(rope) * F64(rope) / 700.0, friction: F64(friction) / 25.5 }
-  (_, passes) = reference.long_ride(swing, shape.parse("0 0\n1 0"), 10.0, 0.0)
+  (_, passes) = reference.long_ride(swing, shape.parse(still), 10.0, 0.0)
   swings_per_minute = passes * 10.0 / 2.0
   said = if describe(swing).cut_text("there and back ").1 is some(rest) {
     rest.cut(' ').0.to_float() else panic("not a number")
@@ -64,13 +64,13 @@ test "a crouch's line can be split into its five numbers, however large they are
   doublings: u8,
 ) {
   (column, row) = (each(0, grid.width - 1), each(0, grid.height - 1))
-  growth = Growth { tongue, gain: 2.0.powi(Int(doublings)) }
-  crouch = Crouch { row, column, tempo: grid.tempo(column), depth: grid.depth(row), growth }
+  gain = 2.0.powi(Int(doublings))
+  crouch = crouch_at(grid, row, column, tongue, gain)
   expect crouch_line(grid, crouch).words().list()[..5] == [
     "{tongue}",
     "{crouch.tempo}",
     "{crouch.depth}",
-    percent(growth.gain),
+    percent(gain),
     "{column},{grid.height - 1 - row}",
   ]
 }

@@ -2,7 +2,7 @@ import ./advice { Goal }
 import ./band { Band }
 import ./grid { meters, per_minute }
 import ./reference
-import ./swing { Growth }
+import ./samples { crouch_at, sawtooth, square, still }
 import ./viewer { Poster }
 
 // The text between the first `start` and the next `end`.
@@ -44,7 +44,7 @@ test "an axis runs from the middle of its first pixel to the middle of its last"
 
 test "the poster rings each reported pixel, and gives its numbers" {
   swing = Swing { rope: 2.5, friction: 0.01 }
-  crouch_shape = shape.parse("0 0\n1 1\n1 0")
+  crouch_shape = shape.parse(sawtooth)
   grid = Grid { slowest: 10, fastest: 45, deepest: 1, width: 89, height: 167 }
   map = chart.calculate(swing, crouch_shape, grid)
   crouches = tongues.gentlest(map)
@@ -61,7 +61,6 @@ test "the poster rings each reported pixel, and gives its numbers" {
   expect page.contains("Too close to call")
 }
 
-const square = "0 0\n0 1\n1 1\n1 0\n2 0"
 const sample_swing = Swing { rope: 2.0, friction: 0.01 }
 
 fn draw(
@@ -139,7 +138,7 @@ test "each label on an axis is between the pixels that have its tempo or depth" 
   height: SmallSide,
 ) {
   grid = Grid { ..ranges, width, height }
-  map = chart.calculate(Swing { rope: 100.0, friction: 0.0 }, shape.parse("0 0\n1 0"), grid)
+  map = chart.calculate(Swing { rope: 100.0, friction: 0.0 }, shape.parse(still), grid)
   seen = viewer.view(poster(sample_swing, shape.parse(square), map, []))
   (tempos, depths) = (seen.tempo_labels(), seen.depth_labels())
   expect tempos.size >= 2 and depths.size >= 2
@@ -221,13 +220,12 @@ test "wherever the crouches are, a number is clear of the rest, and a lone ring 
   (first_column, first_row) = (each(0, 120), each(0, 28))
   crouches = List.filled_by(min(places.size, 12), i => {
     (column, row) = (first_column + Int(places[i].0) % 40, first_row + Int(places[i].1) % 12)
-    growth = Growth { tongue: i + 1, gain: 1.1 }
-    Crouch { row, column, tempo: grid.tempo(column), depth: grid.depth(row), growth }
+    crouch_at(grid, row, column, tongue: i + 1)
   })
 
-  still = shape.parse("0 0\n1 0")
-  map = chart.calculate(sample_swing, still, grid)
-  seen = viewer.view(poster(sample_swing, still, map, crouches))
+  crouch_shape = shape.parse(still)
+  map = chart.calculate(sample_swing, crouch_shape, grid)
+  seen = viewer.view(poster(sample_swing, crouch_shape, map, crouches))
   circles = seen.all("circle").filter(circle => seen.frame.has(circle.x(), circle.y()))
   rings = circles.filter(circle => circle.attribute("fill") == "none")
   badges = circles.filter(circle => circle.attribute("fill") != "none")
@@ -275,7 +273,7 @@ test "each crouch has a card of its own on the page, with its own numbers" {
 }
 
 test "a poster says that nothing grows just when that's so" {
-  (text, grows) = each((square, true), ("0 0\n1 0", false))
+  (text, grows) = each((square, true), (still, false))
   (_, _, seen) = draw(shape.parse(text), crowded)
   expect seen.all("text").any(each => each.words == "No pixel of this map clearly grows.") != grows
 }
@@ -289,7 +287,7 @@ fn arrows(seen: Poster) -> List<(viewer.Element, F64, F64)> {
 }
 
 test "each advised band is a bar across its own pixels, with an arrow at the advised tempo" {
-  crouch_shape = shape.parse("0 0\n1 1\n1 0")
+  crouch_shape = shape.parse(sawtooth)
   grid = Grid { slowest: 14, fastest: 48, deepest: 1.5, width: each(120, 1000), height: 16 }
   (map, crouches, plain) = draw(crouch_shape, grid)
   goal = Goal { seconds: 15, slip: each(0, 1.5), riders: [2.1] }
@@ -330,8 +328,7 @@ test "wherever a bar is, no number covers it, and a ring with room below it keep
   // The pixels are about 3 wide and 2 high.
   grid = Grid { slowest: 900, fastest: 1000, deepest: 1, width: 256, height: 256 }
   (column, row) = (Int(place.0), Int(place.1))
-  growth = Growth { tongue: 1, gain: 1.1 }
-  crouch = Crouch { row, column, tempo: grid.tempo(column), depth: grid.depth(row), growth }
+  crouch = crouch_at(grid, row, column, tongue: 1)
   advised = (column + Int(shift) % 21 - 10).clamp(0, 255)
   beat = Beat {
     row: min(row + Int(rise) % 16, 255),
@@ -346,9 +343,8 @@ test "wherever a bar is, no number covers it, and a ring with room below it keep
   }
 
   drawn: Html = "{markers(grid, [crouch], [bar_of(grid, beat)], :screen)}"
-  still =
-    chart.calculate(sample_swing, shape.parse("0 0\n1 0"), Grid { ..grid, width: 2, height: 2 })
-  page: Html = "<svg width='9' height='9' viewBox='0 0 9 9'>{pixels(still, :screen)}{drawn}</svg>"
+  blank = chart.calculate(sample_swing, shape.parse(still), Grid { ..grid, width: 2, height: 2 })
+  page: Html = "<svg width='9' height='9' viewBox='0 0 9 9'>{pixels(blank, :screen)}{drawn}</svg>"
   seen = viewer.view(page.xml())
   badges = seen.all("circle").filter(circle => circle.attribute("fill") != "none")
   expect badges.size == 1 or row < 20
@@ -439,11 +435,7 @@ test "on paper each ring, number and bar stands out from the page" {
 // advised.
 fn poster_with(is_advised: [Bool], goal: Goal?, medium: Medium) -> Poster {
   grid = Grid { slowest: 900, fastest: 1000, deepest: 1, width: 8, height: 4 }
-  crouches = List.filled_by(is_advised.size, i => {
-    (column, row, growth) = (i % 8, 1 + i % 3, Growth { tongue: i + 1, gain: 1.1 })
-    Crouch { row, column, tempo: grid.tempo(column), depth: grid.depth(row), growth }
-  })
-
+  crouches = List.filled_by(is_advised.size, i => crouch_at(grid, 1 + i % 3, i % 8, tongue: i + 1))
   answers = List.filled_by(crouches.size, i => {
     Crouch { row, column, tempo, depth, .. } = crouches[i]
     band = Band { first: column, last: column }
@@ -451,10 +443,10 @@ fn poster_with(is_advised: [Bool], goal: Goal?, medium: Medium) -> Poster {
     Answer { tongue: i + 1, beat: if is_advised[i] { beat } else { none } }
   })
 
-  still = shape.parse("0 0\n1 0")
-  map = chart.calculate(sample_swing, still, grid)
+  crouch_shape = shape.parse(still)
+  map = chart.calculate(sample_swing, crouch_shape, grid)
   advised = goal.map(asked => Advice { goal: asked, answers })
-  viewer.view(poster(sample_swing, still, map, crouches, advised, medium))
+  viewer.view(poster(sample_swing, crouch_shape, map, crouches, advised, medium))
 }
 
 test "whatever is on it, a poster for paper fills the width of a sheet, and no more" (

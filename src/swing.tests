@@ -1,7 +1,7 @@
 import ./reference
+import ./samples { square }
 import ./shape as shapes
 
-const square = "0 1\n1 1\n1 0\n2 0\n2 1"
 const lopsided = "0 0\n3 1\n4 1\n5 0\n7 0"
 
 // Spreads a generated byte over a range, in equal ratios.
@@ -17,7 +17,10 @@ test "a square crouch matches Meissner's exact formula, within the allowed error
   short = between(0.1, 100.0, rope)
   crouch = short * F64(depth) / 255.0
   rate = between(0.1, 1000.0, tempo)
-  cycle = Swing { rope: short, friction: 0.0 }.follow(shapes.parse(square), rate, crouch)
+
+  // It's the same cycle whether it starts by standing or crouched.
+  shape = shapes.parse(each(square, "0 1\n1 1\n1 0\n2 0\n2 1"))
+  cycle = Swing { rope: short, friction: 0.0 }.follow(shape, rate, crouch)
 
   long = short + crouch
   up = (9.80665 / short).sqrt() * 30.0 / rate

@@ -1,9 +1,8 @@
 import ./grid { Grid }
 import ./reference
+import ./samples { square }
 import ./shape
 import ./swing { Swing }
-
-const square = "0 1\n1 1\n1 0\n2 0\n2 1"
 
 test "the main tongue starts where the crouch's gain just makes up for friction" {
   grid = Grid { slowest: 37, fastest: 38, deepest: 0.1, width: 51, height: 201 }
