@@ -178,7 +178,7 @@ const crowded = Grid { slowest: 4.85, fastest: 36, deepest: 2, width: 150, heigh
 
 test "each ring is on its crouch's pixel, and a number beside it is that tongue's" {
   (_, crouches, seen) = draw(shape.parse(square), crowded)
-  rings = seen.all("circle").filter(circle => circle.attribute("fill") == "none")
+  rings = seen.rings()
   expect crouches.size > 5 and rings.size == crouches.size
   for i, crouch in crouches {
     (x, y) = middle(seen, crowded, crouch.row, crouch.column)
@@ -187,15 +187,12 @@ test "each ring is on its crouch's pixel, and a number beside it is that tongue'
     expect is_hue_of(crouch, rings[i].attribute("stroke"))
   }
 
-  numbers = seen.all("text").filter(text => seen.frame.has(text.x(), text.y()))
+  numbers = seen.ring_numbers()
   expect numbers.size > 5
   for number in numbers {
-    nearest = rings.find_min_by(ring => distance(ring, number))
-    expect nearest is some(i) and number.words == "{crouches[i].growth.tongue}"
+    expect number.words == "{crouches[seen.nearest_ring(number)].growth.tongue}"
   }
 }
-
-fn distance(a: viewer.Element, b: viewer.Element) -> F64 { (a.x() - b.x()).hypot(a.y() - b.y()) }
 
 test "with twenty tongues, each number is still nearest to its own ring" {
   grid = Grid { slowest: 2, fastest: 47, deepest: 0.4, width: 801, height: 101 }
@@ -203,12 +200,10 @@ test "with twenty tongues, each number is still nearest to its own ring" {
   map = chart.calculate(swing, crouch_shape, grid)
   crouches = tongues.gentlest(map)
   seen = viewer.view(poster(swing, crouch_shape, map, crouches))
-  rings = seen.all("circle").filter(circle => circle.attribute("fill") == "none")
-  numbers = seen.all("text").filter(text => seen.frame.has(text.x(), text.y()))
+  numbers = seen.ring_numbers()
   expect numbers.size >= 10
   for number in numbers {
-    nearest = rings.find_min_by(ring => distance(ring, number)) else panic("there are no rings")
-    expect number.words == "{crouches[nearest].growth.tongue}"
+    expect number.words == "{crouches[seen.nearest_ring(number)].growth.tongue}"
   }
 }
 
@@ -226,22 +221,20 @@ test "wherever the crouches are, a number is clear of the rest, and a lone ring 
   crouch_shape = shape.parse(still)
   map = chart.calculate(sample_swing, crouch_shape, grid)
   seen = viewer.view(poster(sample_swing, crouch_shape, map, crouches))
-  circles = seen.all("circle").filter(circle => seen.frame.has(circle.x(), circle.y()))
-  rings = circles.filter(circle => circle.attribute("fill") == "none")
-  badges = circles.filter(circle => circle.attribute("fill") != "none")
-  numbers = seen.all("text").filter(text => seen.frame.has(text.x(), text.y()))
+  circles = seen.on_map(seen.all("circle"))
+  (rings, badges) = (seen.on_map(seen.rings()), seen.on_map(seen.badges()))
+  numbers = seen.ring_numbers()
   expect rings.size == crouches.size and numbers.size == badges.size
   for i, badge in badges {
     radius = badge.number("r")
-    nearest = rings.find_min_by(ring => distance(ring, badge)) else panic("there are no rings")
-    expect numbers[i].words == "{nearest + 1}"
-    expect circles.count(other => distance(other, badge) < radius + other.number("r")) == 1
+    expect numbers[i].words == "{seen.nearest_ring(badge) + 1}"
+    expect circles.count(other => other.distance(badge) < radius + other.number("r")) == 1
     expect seen.frame.has(badge.x() - radius, badge.y() - radius)
     expect seen.frame.has(badge.x() + radius, badge.y() + radius)
   }
 
   for i, ring in rings {
-    is_lone = rings.count(other => distance(other, ring) < 80.0) == 1
+    is_lone = rings.count(other => other.distance(ring) < 80.0) == 1
     if is_lone { expect numbers.any(number => number.words == "{i + 1}") }
   }
 }
@@ -278,14 +271,6 @@ test "a poster says that nothing grows just when that's so" {
   expect seen.all("text").any(each => each.words == "No pixel of this map clearly grows.") != grows
 }
 
-// Each arrowhead that's drawn, with the x and the y of its point.
-fn arrows(seen: Poster) -> List<(viewer.Element, F64, F64)> {
-  seen.all("polygon").map(arrow => {
-    [x, y, ..] = viewer.numbers(arrow.attribute("points")) else panic("it has no points")
-    (arrow, arrow.left + x, arrow.top + y)
-  })
-}
-
 test "each advised band is a bar across its own pixels, with an arrow at the advised tempo" {
   crouch_shape = shape.parse(sawtooth)
   grid = Grid { slowest: 14, fastest: 48, deepest: 1.5, width: each(120, 1000), height: 16 }
@@ -296,12 +281,12 @@ test "each advised band is a bar across its own pixels, with an arrow at the adv
   beats = advised.answers.filter_map(answer => answer.beat)
 
   // The last arrow is the key's.
-  expect beats.size == 2 and arrows(seen).size == 3 and arrows(plain).is_empty()
-  expect seen.text("Advised crouch").y().is_near(arrows(seen)[2].2, 10.0)
+  expect beats.size == 2 and seen.arrows().size == 3 and plain.arrows().is_empty()
+  expect seen.text("Advised crouch").y().is_near(seen.arrows()[2].2, 10.0)
   half = seen.frame.width / F64(grid.width) / 2.0
   for i, beat in beats {
     (x, y) = middle(seen, grid, beat.row, beat.column)
-    (arrow, arrow_x, arrow_y) = arrows(seen)[i]
+    (arrow, arrow_x, arrow_y) = seen.arrows()[i]
     expect arrow_x.is_near(x, 0.06) and y - 4.0 < arrow_y < y
     expect arrow.attribute("fill") == css(palette.advice)
 
@@ -315,8 +300,7 @@ test "each advised band is a bar across its own pixels, with an arrow at the adv
 
   // The map and its rings are as they were.
   expect seen.patches == plain.patches
-  expect seen.all("circle").filter(circle => circle.attribute("fill") == "none")
-    == plain.all("circle").filter(circle => circle.attribute("fill") == "none")
+  expect seen.rings() == plain.rings()
 }
 
 test "wherever a bar is, no number covers it, and a ring with room below it keeps its number" (
@@ -346,7 +330,7 @@ test "wherever a bar is, no number covers it, and a ring with room below it keep
   blank = chart.calculate(sample_swing, shape.parse(still), Grid { ..grid, width: 2, height: 2 })
   page: Html = "<svg width='9' height='9' viewBox='0 0 9 9'>{pixels(blank, :screen)}{drawn}</svg>"
   seen = viewer.view(page.xml())
-  badges = seen.all("circle").filter(circle => circle.attribute("fill") != "none")
+  badges = seen.badges()
   expect badges.size == 1 or row < 20
   for badge in badges {
     (x, y, radius) = (badge.x(), badge.y(), badge.number("r"))
@@ -357,7 +341,7 @@ test "wherever a bar is, no number covers it, and a ring with room below it keep
       expect (x - near_x).hypot(y - near_y) > radius + 3.0
     }
 
-    (arrow, _, _) = arrows(seen)[0]
+    (arrow, _, _) = seen.arrows()[0]
     for corner in viewer.numbers(arrow.attribute("points")).chunks(2) {
       expect (x - corner[0]).hypot(y - arrow.top - corner[1]) > radius
     }
@@ -418,12 +402,12 @@ test "on paper each ring, number and bar stands out from the page" {
   }
 
   // A ring lies on a tongue's tip, among pixels that are too close to call.
-  for ring in seen.all("circle").filter(circle => circle.fill == "none") {
+  for ring in seen.rings() {
     expect viewer.contrast(ring.attribute("stroke"), css(Medium.paper.too_close)) > 3.0
   }
 
   groups = seen.all("g").filter(group => group.attributes.has("stroke"))
-  expect groups.size == 2 * arrows(seen).size
+  expect groups.size == 2 * seen.arrows().size
   for pair in groups.chunks(2) {
     (outline, core) = (pair[0], pair[1])
     expect viewer.contrast(outline.attribute("stroke"), "#ffffff") > 7.0

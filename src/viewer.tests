@@ -25,6 +25,8 @@ pub fn Element.y(self) -> F64 {
   @top + @number(if @tag == "circle" { "cy" } else { "y" })
 }
 
+pub fn Element.distance(self, other: Element) -> F64 { (@x() - other.x()).hypot(@y() - other.y()) }
+
 pub fn numbers(text: Str) -> List<F64> {
   text.split_in(ascii_set(" ,()Mhvz")).filter_map(word => word.to_float())
 }
@@ -159,6 +161,32 @@ pub fn Poster.all(self, tag: Str) -> List<Element> { @elements.filter(each => ea
 pub fn Poster.text(self, words: Str) -> Element {
   [found] = @all("text").filter(text => text.words == words) else panic("not one {words}")
   found
+}
+
+// A ring is a hollow circle.
+pub fn Poster.rings(self) -> List<Element> { @all("circle").filter(each => each.fill == "none") }
+
+// The disks that the tongues' numbers are written on, on the map or below it.
+pub fn Poster.badges(self) -> List<Element> { @all("circle").filter(each => each.fill != "none") }
+
+pub fn Poster.on_map(self, elements: [Element]) -> List<Element> {
+  elements.filter(each => @frame.has(each.x(), each.y()))
+}
+
+// The words on the map, which are the rings' numbers.
+pub fn Poster.ring_numbers(self) -> List<Element> { @on_map(@all("text")) }
+
+// The place among `rings()` of the one that a visitor would take this to belong to.
+pub fn Poster.nearest_ring(self, element: Element) -> Int {
+  @rings().find_min_by(ring => ring.distance(element)) else panic("there are no rings")
+}
+
+// Each arrowhead that's drawn, with the x and the y of its point.
+pub fn Poster.arrows(self) -> List<(Element, F64, F64)> {
+  @all("polygon").map(arrow => {
+    [x, y, ..] = numbers(arrow.attribute("points")) else panic("it has no points")
+    (arrow, arrow.left + x, arrow.top + y)
+  })
 }
 
 pub fn Poster.color_at(self, x: F64, y: F64) -> Text {
