@@ -36,7 +36,8 @@ test "a map that ends short of a tongue's tip says so, however narrow it is" (
   crouches = tongues.gentlest(map)
   expect crouches.size == 1
   expect text(sample_swing, grid, crouches).ends_with("(at the side of the map)\n")
-  expect svg.poster(sample_swing, crouch_shape, map, crouches).contains(" side</text>")
+  poster = svg.poster(sample_swing, crouch_shape, map, crouches, advised: none, medium: :screen)
+  expect poster.contains(" side</text>")
 }
 
 test "the swing that's described keeps time with the plain swing, when that's left alone" (

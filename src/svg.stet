@@ -385,8 +385,8 @@ pub fn poster(
   shape: Shape,
   chart: Chart,
   crouches: [Crouch],
-  advised: Advice? = none,
-  medium: Medium = :screen,
+  advised: Advice?,
+  medium: Medium,
 ) -> Text {
   cards = List.filled_by(crouches.size, index => card(chart.grid, crouches[index], index, medium))
   summary = if crouches.is_empty() { report.no_growth_message } else { report.table_title }

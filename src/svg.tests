@@ -48,7 +48,7 @@ test "the poster rings each reported pixel, and gives its numbers" {
   grid = Grid { slowest: 10, fastest: 45, deepest: 1, width: 89, height: 167 }
   map = chart.calculate(swing, crouch_shape, grid)
   crouches = tongues.gentlest(map)
-  page = poster(swing, crouch_shape, map, crouches)
+  page = poster(swing, crouch_shape, map, crouches, advised: none, medium: :screen)
   expect crouches.size == 3 and page.count(`r="5"`) == 3
   for crouch in crouches {
     // Each pixel is 9 wide and 3 high.
@@ -63,6 +63,16 @@ test "the poster rings each reported pixel, and gives its numbers" {
 
 const sample_swing = Swing { rope: 2.0, friction: 0.01 }
 
+fn view(
+  crouch_shape: Shape,
+  map: Chart,
+  crouches: [Crouch],
+  advised: Advice? = none,
+  medium: Medium = :screen,
+) -> Poster {
+  viewer.view(poster(sample_swing, crouch_shape, map, crouches, advised, medium))
+}
+
 fn draw(
   crouch_shape: Shape,
   grid: Grid,
@@ -70,7 +80,7 @@ fn draw(
 ) -> (Chart, List<Crouch>, Poster) {
   map = chart.calculate(sample_swing, crouch_shape, grid)
   crouches = tongues.gentlest(map)
-  (map, crouches, viewer.view(poster(sample_swing, crouch_shape, map, crouches, medium: medium)))
+  (map, crouches, view(crouch_shape, map, crouches, medium: medium))
 }
 
 // Where the middle of a pixel is, if the pixels share the frame equally.
@@ -139,7 +149,7 @@ test "each label on an axis is between the pixels that have its tempo or depth" 
 ) {
   grid = Grid { ..ranges, width, height }
   map = chart.calculate(Swing { rope: 100.0, friction: 0.0 }, shape.parse(still), grid)
-  seen = viewer.view(poster(sample_swing, shape.parse(square), map, []))
+  seen = view(shape.parse(square), map, [])
   (tempos, depths) = (seen.tempo_labels(), seen.depth_labels())
   expect tempos.size >= 2 and depths.size >= 2
 
@@ -196,10 +206,10 @@ test "each ring is on its crouch's pixel, and a number beside it is that tongue'
 
 test "with twenty tongues, each number is still nearest to its own ring" {
   grid = Grid { slowest: 2, fastest: 47, deepest: 0.4, width: 801, height: 101 }
-  (swing, crouch_shape) = (Swing { rope: 2.0, friction: 0.0 }, shape.parse(square))
-  map = chart.calculate(swing, crouch_shape, grid)
+  crouch_shape = shape.parse(square)
+  map = chart.calculate(Swing { rope: 2.0, friction: 0.0 }, crouch_shape, grid)
   crouches = tongues.gentlest(map)
-  seen = viewer.view(poster(swing, crouch_shape, map, crouches))
+  seen = view(crouch_shape, map, crouches)
   numbers = seen.ring_numbers()
   expect numbers.size >= 10
   for number in numbers {
@@ -220,7 +230,7 @@ test "wherever the crouches are, a number is clear of the rest, and a lone ring 
 
   crouch_shape = shape.parse(still)
   map = chart.calculate(sample_swing, crouch_shape, grid)
-  seen = viewer.view(poster(sample_swing, crouch_shape, map, crouches))
+  seen = view(crouch_shape, map, crouches)
   circles = seen.on_map(seen.all("circle"))
   (rings, badges) = (seen.on_map(seen.rings()), seen.on_map(seen.badges()))
   numbers = seen.ring_numbers()
@@ -277,7 +287,7 @@ test "each advised band is a bar across its own pixels, with an arrow at the adv
   (map, crouches, plain) = draw(crouch_shape, grid)
   goal = Goal { seconds: 15, slip: each(0, 1.5), riders: [2.1] }
   advised = advice.advise(sample_swing, crouch_shape, map, crouches, goal)
-  seen = viewer.view(poster(sample_swing, crouch_shape, map, crouches, advised))
+  seen = view(crouch_shape, map, crouches, advised)
   beats = advised.answers.filter_map(answer => answer.beat)
 
   // The last arrow is the key's.
@@ -356,7 +366,7 @@ fn full_poster(medium: Medium) -> Poster {
   advised = advice.advise(sample_swing, crouch_shape, map, crouches, goal)
   expect advised.answers.any(answer => answer.beat is none)
   expect advised.answers.any(answer => answer.beat is not none)
-  viewer.view(poster(sample_swing, crouch_shape, map, crouches, advised, medium))
+  view(crouch_shape, map, crouches, advised, medium)
 }
 
 fn without_colors(element: viewer.Element) -> viewer.Element {
@@ -430,7 +440,7 @@ fn poster_with(is_advised: [Bool], goal: Goal?, medium: Medium) -> Poster {
   crouch_shape = shape.parse(still)
   map = chart.calculate(sample_swing, crouch_shape, grid)
   advised = goal.map(asked => Advice { goal: asked, answers })
-  viewer.view(poster(sample_swing, crouch_shape, map, crouches, advised, medium))
+  view(crouch_shape, map, crouches, advised, medium)
 }
 
 test "whatever is on it, a poster for paper fills the width of a sheet, and no more" (
