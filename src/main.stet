@@ -10,7 +10,7 @@ import ./place
 import ./ppm
 import ./report
 import ./shape { Shape }
-import ./svg
+import ./poster/svg
 import ./swing { Friction, Rope, Swing }
 import ./tongues { Crouch }
 

@@ -3,7 +3,7 @@ import codec
 import server/scenarios { CommandResult, read_file, read_file_bytes, run_command, write_file }
 import ./palette { Color }
 import ./samples { rise_quickly, sawtooth, square, still }
-import ./viewer
+import ./poster/viewer
 
 const small = "--rope 2.5 --friction 0.05 --width 61 --height 21"
 

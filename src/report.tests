@@ -3,7 +3,7 @@ import ./grid { Tempo }
 import ./reference
 import ./samples { crouch_at, square, still }
 import ./shape
-import ./svg
+import ./poster/svg
 
 test percent {
   1.0000001 => "<0.001%"

@@ -1,8 +1,8 @@
-import ./advice { Goal }
-import ./band { Band }
-import ./grid { meters, per_minute }
-import ./reference
-import ./samples { crouch_at, sawtooth, square, still }
+import ../advice { Goal }
+import ../band { Band }
+import ../grid { meters, per_minute }
+import ../reference
+import ../samples { crouch_at, sawtooth, square, still }
 import ./viewer { Poster }
 
 // The text between the first `start` and the next `end`.
@@ -33,8 +33,6 @@ test "the paths paint each pixel once, in its own color" (moves: List<(u8, u8)>)
   expect painted
     == map.rows.reversed().map(row => row.map(pixel => css(palette.of_pixel(pixel, medium))))
 }
-
-expect css(Color { red: 1, green: 171, blue: 255 }) == "#01abff"
 
 test "an axis runs from the middle of its first pixel to the middle of its last" {
   grid = Grid { slowest: 10, fastest: 45, deepest: 1, width: 3, height: 3 }
@@ -336,7 +334,7 @@ test "wherever a bar is, no number covers it, and a ring with room below it keep
     seconds: 1.0,
   }
 
-  drawn: Html = "{markers(grid, [crouch], [bar_of(grid, beat)], :screen)}"
+  drawn: Html = "{markers(grid, [crouch], [bar_of(grid, beat)], theme_for(:screen))}"
   blank = chart.calculate(sample_swing, shape.parse(still), Grid { ..grid, width: 2, height: 2 })
   page: Html = "<svg width='9' height='9' viewBox='0 0 9 9'>{pixels(blank, :screen)}{drawn}</svg>"
   seen = viewer.view(page.xml())

@@ -1,14 +1,15 @@
 // The chart as a poster, with axes, a key, the gentlest crouches and any advice.
 import markup
-import ./advice { Advice, Answer, Beat }
-import ./chart { Chart }
-import ./grid { Grid }
-import ./palette { Color, Medium }
-import ./report
-import ./shape { Shape }
-import ./swing { Swing }
-import ./ticks
-import ./tongues { Crouch }
+import ../advice { Advice, Answer, Beat }
+import ../chart { Chart }
+import ../grid { Grid }
+import ../palette { Color, Medium }
+import ../report
+import ../shape { Shape }
+import ../swing { Swing }
+import ../ticks
+import ../tongues { Crouch }
+import ./theme { Theme, css, hairline, ink, mark_color, theme_for }
 
 // A chart of any size is stretched to fill this frame. The default one fits it pixel for pixel.
 const left = 84
@@ -18,7 +19,6 @@ const frame_height = 501
 const bottom = top + frame_height
 
 const page_width = 1170
-const printed_width = 180  // millimeters, which fit within the margins of upright A4 and Letter
 const panel_left = 920
 const panel_width = 220
 
@@ -30,18 +30,6 @@ const card_height = 72
 const answer_height = 30
 const caveat_height = 42
 const longest_heading = 110  // characters
-
-// The colors of the page, and of the words and lines on it, from the boldest to the faintest.
-data Theme { page: Text, bold: Text, plain: Text, faint: Text }
-
-table theme(medium: Medium) -> Theme {
-  :screen => Theme { page: "#090d19", bold: "#f2f5fb", plain: "#b9c3da", faint: "#8794b3" }
-  :paper  => Theme { page: "#ffffff", bold: "#090d19", plain: "#232c44", faint: "#414d6b" }
-}
-
-fn css(color: Color) -> Text {
-  "#{Int(color.red).hex(2)}{Int(color.green).hex(2)}{Int(color.blue).hex(2)}"
-}
 
 // The pixels of a row from `start` up to `end`, which all have one color.
 data Run { start: Size, end: Size, color: Color }
@@ -101,8 +89,8 @@ fn y_at(grid: Grid, along: F64) -> F64 {
   F64(bottom) - (0.5 + along * F64(grid.height - 1)) * F64(frame_height) / F64(grid.height)
 }
 
-fn axes(grid: Grid, medium: Medium) -> Html {
-  color = theme(medium).faint
+fn axes(grid: Grid, theme: Theme) -> Html {
+  color = theme.faint
   var marks = List<Html>()
   for tick in ticks.of_tempos(grid.slowest, grid.fastest) {
     x = x_at(grid, tick.along).to_fixed(1)
@@ -118,7 +106,7 @@ fn axes(grid: Grid, medium: Medium) -> Html {
 
   """
     <rect x="{left - 1}" y="{top - 1}" width="{frame_width + 2}" height="{frame_height + 2}"
-      fill="none" stroke="#34405e"/>
+      fill="none" stroke="{hairline}"/>
     <g font-size="12">{marks}</g>
     <g font-size="15" text-anchor="middle">
       <text x="{left + frame_width / 2}" y="{bottom + 48}">Tempo (crouches a minute)</text>
@@ -127,21 +115,22 @@ fn axes(grid: Grid, medium: Medium) -> Html {
     """
 }
 
-fn heading(x: Int, y: Int, words: Str, medium: Medium) -> Html {
-  "<text x='{x}' y='{y}' font-size='16' font-weight='bold' fill='{theme(medium).bold}'>{words}</text>"
+fn heading(x: Int, y: Int, words: Str, theme: Theme) -> Html {
+  "<text x='{x}' y='{y}' font-size='16' font-weight='bold' fill='{theme.bold}'>{words}</text>"
 }
 
-// Its bright color needs a dark outline to show on paper.
-fn badge(tongue: Int, medium: Medium) -> Html {
-  color = css(palette.of_tongue(tongue, 8))
-  disk: Html = match medium {
-    :screen => "<circle r=\"11\" fill=\"{color}\"/>"
-    :paper => "<circle r='11' fill='{color}' stroke='#090d19' stroke-width='1.5'/>"
+// A tongue's number on a disk of its color.
+fn badge(tongue: Int, theme: Theme) -> Html {
+  color = mark_color(tongue)
+  disk: Html = if theme.badge_outline is some(outline) {
+    "<circle r='11' fill='{color}' stroke='{outline}' stroke-width='1.5'/>"
+  } else {
+    "<circle r=\"11\" fill=\"{color}\"/>"
   }
 
   """
     {disk}
-    <text y="4.5" font-size="13" font-weight="bold" text-anchor="middle" fill="#090d19">{tongue}</text>
+    <text y="4.5" font-size="13" font-weight="bold" text-anchor="middle" fill="{ink}">{tongue}</text>
     """
 }
 
@@ -174,10 +163,10 @@ fn Bar.drawing(self) -> Html {
   color = css(palette.advice)
   """
     <g transform="translate(0 {@advised.y.to_fixed(1)})" stroke-linecap="square">
-      <g stroke="#090d19" stroke-width="7">{strokes}</g>
+      <g stroke="{ink}" stroke-width="7">{strokes}</g>
       <g stroke="{color}" stroke-width="4">{strokes}</g>
       <polygon points="{x},-3 {(@advised.x - 7.0).to_fixed(1)},-17 {(@advised.x + 7.0).to_fixed(1)},-17"
-        fill="{color}" stroke="#090d19" stroke-width="1.5"/>
+        fill="{color}" stroke="{ink}" stroke-width="1.5"/>
     </g>
 
     """
@@ -208,7 +197,7 @@ fn spot_for_badge(ring: Spot, rings: [Spot], badges: [Spot], bars: [Bar]) -> Spo
 }
 
 // Draws the bars, and then rings each reported pixel, and numbers it if there's room.
-fn markers(grid: Grid, crouches: [Crouch], bars: [Bar], medium: Medium) -> List<Html> {
+fn markers(grid: Grid, crouches: [Crouch], bars: [Bar], theme: Theme) -> List<Html> {
   rings = crouches.map(crouch => Spot {
     x: x_at(grid, F64(crouch.column) / F64(grid.width - 1)),
     y: y_at(grid, F64(crouch.row) / F64(grid.height - 1)),
@@ -217,24 +206,20 @@ fn markers(grid: Grid, crouches: [Crouch], bars: [Bar], medium: Medium) -> List<
   var marks = bars.map(bar => bar.drawing()), badges = List<Spot>()
   for i, ring in rings {
     tongue = crouches[i].growth.tongue
-    color = match medium {
-      :screen => css(palette.of_tongue(tongue, 8))
-      :paper => theme(medium).bold
-    }
-
+    color = theme.ring else mark_color(tongue)
     marks.push("""
       <circle cx="{ring.x.to_fixed(1)}" cy="{ring.y.to_fixed(1)}" r="5" fill="none" stroke="{color}" stroke-width="2"/>
       """)
     spot = spot_for_badge(ring, rings, badges, bars) else continue
     badges.push(spot)
     place = "{spot.x.to_fixed(1)} {spot.y.to_fixed(1)}"
-    marks.push("<g transform='translate({place})'>{badge(tongue, medium)}</g>\n")
+    marks.push("<g transform='translate({place})'>{badge(tongue, theme)}</g>\n")
   }
 
   marks
 }
 
-fn shape_panel(shape: Shape, medium: Medium) -> Html {
+fn shape_panel(shape: Shape, theme: Theme) -> Html {
   line = shape.points
     .map(point => {
       x = F64(panel_left) + F64(panel_width) * point.phase
@@ -243,9 +228,9 @@ fn shape_panel(shape: Shape, medium: Medium) -> Html {
     })
     .join(" ")
   """
-    {heading(panel_left, top + 14, "One crouch", medium)}
-    <path d="M{panel_left} {top + 54}h{panel_width}m0 70h-{panel_width}" stroke="#34405e"/>
-    <polyline points="{line}" fill="none" stroke="{theme(medium).bold}" stroke-width="2.5" stroke-linejoin="round"/>
+    {heading(panel_left, top + 14, "One crouch", theme)}
+    <path d="M{panel_left} {top + 54}h{panel_width}m0 70h-{panel_width}" stroke="{hairline}"/>
+    <polyline points="{line}" fill="none" stroke="{theme.bold}" stroke-width="2.5" stroke-linejoin="round"/>
     <text x="{panel_left}" y="{top + 45}" font-size="12">standing</text>
     <text x="{panel_left}" y="{top + 142}" font-size="12">full depth</text>
     <text x="{panel_left + panel_width}" y="{top + 142}" font-size="12" text-anchor="end">time →</text>
@@ -254,15 +239,15 @@ fn shape_panel(shape: Shape, medium: Medium) -> Html {
 
 fn swatch(y: Int, color: Color, words: Str) -> Html {
   """
-    <rect x="{panel_left}" y="{y}" width="22" height="16" fill="{css(color)}" stroke="#34405e"/>
+    <rect x="{panel_left}" y="{y}" width="22" height="16" fill="{css(color)}" stroke="{hairline}"/>
     <text x="{panel_left + 32}" y="{y + 13}">{words}</text>
     """
 }
 
 // The hues repeat, so the key shows each only once.
-fn key(crouches: [Crouch], medium: Medium) -> List<Html> {
+fn key(crouches: [Crouch], medium: Medium, theme: Theme) -> List<Html> {
   var parts: List<Html> = [
-    heading(panel_left, top + 196, "Does the swing climb?", medium),
+    heading(panel_left, top + 196, "Does the swing climb?", theme),
     swatch(top + 212, medium.no_growth, "No"),
     swatch(top + 238, medium.too_close, "Too close to call"),
   ]
@@ -296,16 +281,16 @@ fn bar_key() -> Html {
     """
 }
 
-fn card(grid: Grid, crouch: Crouch, index: Int, medium: Medium) -> Html {
+fn card(grid: Grid, crouch: Crouch, index: Int, theme: Theme) -> Html {
   x = left + 11 + card_width * (index % cards_per_line)
   y = cards_top + card_height * (index / cards_per_line)
   passes = crouch.growth.tongue.with_noun("pass", "passes")
   note = if report.is_at_side(grid, crouch) { ", at the map's side" } else { "" }
   """
-    <g transform="translate({x} {y})">{badge(crouch.growth.tongue, medium)}
-      <text x="20" y="5" font-size="16" fill="{theme(medium).bold}">{report.brief(crouch.depth)} m deep</text>
+    <g transform="translate({x} {y})">{badge(crouch.growth.tongue, theme)}
+      <text x="20" y="5" font-size="16" fill="{theme.bold}">{report.brief(crouch.depth)} m deep</text>
       <text x="20" y="24">{report.brief(crouch.tempo)} crouches a minute</text>
-      <text x="20" y="41" font-size="12" fill="{theme(medium).faint}">{passes} per crouch{note}</text>
+      <text x="20" y="41" font-size="12" fill="{theme.faint}">{passes} per crouch{note}</text>
     </g>
 
     """
@@ -316,7 +301,7 @@ fn table_cells(cells: [Text; 4]) -> List<Html> {
   List.filled_by(4, i => "<text x='{160 + 140 * i}' y='5' text-anchor='end'>{cells[i]}</text>")
 }
 
-fn answer_cells(grid: Grid, answer: Answer, medium: Medium) -> Html {
+fn answer_cells(grid: Grid, answer: Answer, theme: Theme) -> Html {
   beat = answer.beat else return "<text x='70' y='5'>{report.no_advice_message}</text>"
   mark: Html = if beat.band.is_at_side(grid) {
     "<text x='610' y='5'>{report.side_mark}</text>"
@@ -325,7 +310,7 @@ fn answer_cells(grid: Grid, answer: Answer, medium: Medium) -> Html {
   }
 
   cells = table_cells(report.beat_cells(grid, beat))
-  "<g font-size='16' fill='{theme(medium).bold}'>{cells}</g>{mark}"
+  "<g font-size='16' fill='{theme.bold}'>{cells}</g>{mark}"
 }
 
 fn caveat(y: Int) -> Html {
@@ -342,22 +327,22 @@ fn advice_table(
   grid: Grid,
   advice: Advice,
   y: Int,
-  medium: Medium,
+  theme: Theme,
 ) -> (List<Html>, Int) {
   asked = report.describe_goal(swing, advice.goal)
   split = if asked.size > longest_heading { asked.find('(') } else { none }
   lines: List<Text> = if split is some(at) { [asked[..at].trim(), asked[at..]] } else { [asked] }
-  var parts = List.filled_by(lines.size, i => heading(left, y + 20 + 22 * i, lines[i], medium))
+  var parts = List.filled_by(lines.size, i => heading(left, y + 20 + 22 * i, lines[i], theme))
   var line_y = y + 22 * (lines.size + 1)
   parts.push("""
-    <g transform="translate({left + 11} {line_y})" font-size="12" fill="{theme(medium).faint}">
+    <g transform="translate({left + 11} {line_y})" font-size="12" fill="{theme.faint}">
       <text x="-11" y="5">Tongue</text>{table_cells(report.beat_titles)}
     </g>
 
     """)
   for answer in advice.answers {
     line_y += answer_height
-    cells: Html = "{badge(answer.tongue, medium)}{answer_cells(grid, answer, medium)}"
+    cells: Html = "{badge(answer.tongue, theme)}{answer_cells(grid, answer, theme)}"
     parts.push("<g transform='translate({left + 11} {line_y})'>{cells}</g>\n")
   }
 
@@ -369,15 +354,11 @@ fn advice_table(
   (parts, line_y + answer_height + 6)
 }
 
-// A browser only shrinks a page so far to print it, so one for paper states a size that fits.
-fn stated_size(page_height: Int, medium: Medium) -> (Text, Text) {
-  match medium {
-    :screen => ("{page_width}", "{page_height}")
-    :paper => {
-      printed_height = F64(printed_width * page_height) / F64(page_width)
-      ("{printed_width}mm", "{printed_height.to_fixed(2)}mm")
-    }
-  }
+// The width and the height that the file states.
+fn stated_size(page_height: Int, theme: Theme) -> (Text, Text) {
+  printed_width = theme.printed_width else return ("{page_width}", "{page_height}")
+  printed_height = F64(printed_width * page_height) / F64(page_width)
+  ("{printed_width}mm", "{printed_height.to_fixed(2)}mm")
 }
 
 pub fn poster(
@@ -388,11 +369,12 @@ pub fn poster(
   advised: Advice?,
   medium: Medium,
 ) -> Text {
-  cards = List.filled_by(crouches.size, index => card(chart.grid, crouches[index], index, medium))
+  theme = theme_for(medium)
+  cards = List.filled_by(crouches.size, index => card(chart.grid, crouches[index], index, theme))
   summary = if crouches.is_empty() { report.no_growth_message } else { report.table_title }
   cards_bottom = cards_top + card_height * crouches.size.ceil_div(cards_per_line)
   (answers, page_height) = if advised is some(advice) {
-    advice_table(swing, chart.grid, advice, cards_bottom, medium)
+    advice_table(swing, chart.grid, advice, cards_bottom, theme)
   } else {
     (List<Html>(), cards_bottom)
   }
@@ -400,21 +382,21 @@ pub fn poster(
   beats = advised.map(advice => advice.answers.filter_map(answer => answer.beat)) else []
   bars = beats.map(beat => bar_of(chart.grid, beat))
   bar_entry: Html = if bars.is_empty() { "" } else { bar_key() }
-  (width, height) = stated_size(page_height, medium)
+  (width, height) = stated_size(page_height, theme)
   page: Html = """
     <svg xmlns="http://www.w3.org/2000/svg" width="{width}" height="{height}"
       viewBox="0 0 {page_width} {page_height}" font-family="Helvetica, Arial, sans-serif"
-      font-size="14" fill="{theme(medium).plain}">
+      font-size="14" fill="{theme.plain}">
     <title>When pumping works</title>
-    <rect width="100%" height="100%" fill="{theme(medium).page}"/>
-    <text x="{left}" y="50" font-size="30" font-weight="bold" fill="{theme(medium).bold}">When pumping works</text>
+    <rect width="100%" height="100%" fill="{theme.page}"/>
+    <text x="{left}" y="50" font-size="30" font-weight="bold" fill="{theme.bold}">When pumping works</text>
     <text x="{left}" y="78" font-size="15">{report.describe(swing)}</text>
     {pixels(chart, medium)}
-    {axes(chart.grid, medium)}
-    {markers(chart.grid, crouches, bars, medium)}
-    {shape_panel(shape, medium)}
-    {key(crouches, medium)}{bar_entry}
-    {heading(left, cards_top - 28, summary, medium)}
+    {axes(chart.grid, theme)}
+    {markers(chart.grid, crouches, bars, theme)}
+    {shape_panel(shape, theme)}
+    {key(crouches, medium, theme)}{bar_entry}
+    {heading(left, cards_top - 28, summary, theme)}
     {cards}{answers}
     </svg>
 
