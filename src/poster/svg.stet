@@ -7,16 +7,11 @@ import ../palette { Color, Medium }
 import ../report
 import ../shape { Shape }
 import ../swing { Swing }
-import ../ticks
 import ../tongues { Crouch }
-import ./theme { Theme, css, hairline, ink, mark_color, theme_for }
-
-// A chart of any size is stretched to fill this frame. The default one fits it pixel for pixel.
-const left = 84
-const top = 100
-const frame_width = 801
-const frame_height = 501
-const bottom = top + frame_height
+import ./layout { Spot, bottom, heading, left, top }
+import ./marks { Bar, badge }
+import ./plot
+import ./theme { Theme, css, hairline, theme_for }
 
 const page_width = 1170
 const panel_left = 920
@@ -30,194 +25,6 @@ const card_height = 72
 const answer_height = 30
 const caveat_height = 42
 const longest_heading = 110  // characters
-
-// The pixels of a row from `start` up to `end`, which all have one color.
-data Run { start: Size, end: Size, color: Color }
-
-// The runs of the row that's y pixels from the top.
-fn runs_at(chart: Chart, y: Int, medium: Medium) -> List<Run> {
-  require 0 <= y < chart.grid.height
-  spec row = chart.rows[chart.grid.height - 1 - y]
-
-  // They cover the row from side to side, with no gap and no overlap.
-  claim result.size > 0 and result[0].start == 0 and result[result.size - 1].end == chart.grid.width
-  claim every i in 1..result.size { result[i].start == result[i - 1].end }
-
-  // Each pixel has the color of its own verdict.
-  claim every run in result {
-    run.start < run.end <= row.size
-      and every x in run.start..run.end { run.color == palette.of_pixel(row[x], medium) }
-  }
-
-  colors = chart.rows[chart.grid.from_top(y)].map(pixel => palette.of_pixel(pixel, medium))
-  var runs = List<Run>(), start = 0
-  for end in 1..=colors.size {
-    if end < colors.size and colors[end] == colors[start] { continue }
-    runs.push(Run { start, end, color: colors[start] })
-    start = end
-  }
-
-  runs
-}
-
-// Draws a path for each color, made of a rectangle for each run of it along a row.
-fn pixels(chart: Chart, medium: Medium) -> Html {
-  var outlines = Map<Color, Text>()
-  for y in reverse 0..chart.grid.height {
-    for run in runs_at(chart, y, medium) {
-      size = run.end - run.start
-      outlines.get_or_insert(run.color, "").add("M{run.start} {y}h{size}v1h-{size}z")
-    }
-  }
-
-  var paths = List<Html>()
-  for color, outline in outlines { paths.push("<path fill='{css(color)}' d='{outline}'/>\n") }
-  """
-    <svg x="{left}" y="{top}" width="{frame_width}" height="{frame_height}"
-      viewBox="0 0 {chart.grid.width} {chart.grid.height}" preserveAspectRatio="none"
-      shape-rendering="crispEdges">
-    {paths}</svg>
-    """
-}
-
-// `along` is 0 at the middle of the first pixel, and 1 at the middle of the last.
-fn x_at(grid: Grid, along: F64) -> F64 {
-  F64(left) + (0.5 + along * F64(grid.width - 1)) * F64(frame_width) / F64(grid.width)
-}
-
-fn y_at(grid: Grid, along: F64) -> F64 {
-  F64(bottom) - (0.5 + along * F64(grid.height - 1)) * F64(frame_height) / F64(grid.height)
-}
-
-fn axes(grid: Grid, theme: Theme) -> Html {
-  color = theme.faint
-  var marks = List<Html>()
-  for tick in ticks.of_tempos(grid.slowest, grid.fastest) {
-    x = x_at(grid, tick.along).to_fixed(1)
-    marks.push("<path d='M{x} {bottom}v6' stroke='{color}'/>")
-    marks.push("<text x='{x}' y='{bottom + 22}' text-anchor='middle'>{tick.label}</text>\n")
-  }
-
-  for tick in ticks.of_depths(grid.deepest) {
-    y = y_at(grid, tick.along).to_fixed(1)
-    marks.push("<path d='M{left} {y}h-6' stroke='{color}'/>")
-    marks.push("<text x='{left - 10}' y='{y}' dy='4' text-anchor='end'>{tick.label}</text>\n")
-  }
-
-  """
-    <rect x="{left - 1}" y="{top - 1}" width="{frame_width + 2}" height="{frame_height + 2}"
-      fill="none" stroke="{hairline}"/>
-    <g font-size="12">{marks}</g>
-    <g font-size="15" text-anchor="middle">
-      <text x="{left + frame_width / 2}" y="{bottom + 48}">Tempo (crouches a minute)</text>
-      <text transform="translate(22 {top + frame_height / 2}) rotate(-90)">Depth of crouch (meters)</text>
-    </g>
-    """
-}
-
-fn heading(x: Int, y: Int, words: Str, theme: Theme) -> Html {
-  "<text x='{x}' y='{y}' font-size='16' font-weight='bold' fill='{theme.bold}'>{words}</text>"
-}
-
-// A tongue's number on a disk of its color.
-fn badge(tongue: Int, theme: Theme) -> Html {
-  color = mark_color(tongue)
-  disk: Html = if theme.badge_outline is some(outline) {
-    "<circle r='11' fill='{color}' stroke='{outline}' stroke-width='1.5'/>"
-  } else {
-    "<circle r=\"11\" fill=\"{color}\"/>"
-  }
-
-  """
-    {disk}
-    <text y="4.5" font-size="13" font-weight="bold" text-anchor="middle" fill="{ink}">{tongue}</text>
-    """
-}
-
-data Spot { x: F64, y: F64 }
-
-fn Spot.distance(self, other: Spot) -> F64 { (@x - other.x).hypot(@y - other.y) }
-
-// An advised band, from the outer edge of its first pixel to that of its last, and its own pixel.
-data Bar { from: F64, to: F64, advised: Spot }
-
-fn bar_of(grid: Grid, beat: Beat) -> Bar {
-  last_column = F64(grid.width - 1)
-  Bar {
-    from: x_at(grid, (F64(beat.band.first) - 0.5) / last_column),
-    to: x_at(grid, (F64(beat.band.last) + 0.5) / last_column),
-    advised: Spot {
-      x: x_at(grid, F64(beat.column) / last_column),
-      y: y_at(grid, F64(beat.row) / F64(grid.height - 1)),
-    },
-  }
-}
-
-// The upright ends and the arrowhead show even a band that's thinner than a line, and the dark
-// outline sets it off from the bright shades.
-fn Bar.drawing(self) -> Html {
-  (from, to, x) = (@from.to_fixed(1), @to.to_fixed(1), @advised.x.to_fixed(1))
-  strokes: Html = """
-    <line x1="{from}" x2="{to}"/><line x1="{from}" x2="{from}" y1="-5" y2="5"/><line x1="{to}" x2="{to}" y1="-5" y2="5"/>
-    """
-  color = css(palette.advice)
-  """
-    <g transform="translate(0 {@advised.y.to_fixed(1)})" stroke-linecap="square">
-      <g stroke="{ink}" stroke-width="7">{strokes}</g>
-      <g stroke="{color}" stroke-width="4">{strokes}</g>
-      <polygon points="{x},-3 {(@advised.x - 7.0).to_fixed(1)},-17 {(@advised.x + 7.0).to_fixed(1)},-17"
-        fill="{color}" stroke="{ink}" stroke-width="1.5"/>
-    </g>
-
-    """
-}
-
-// Whether a number at this spot would cover some of the bar, its ends or its arrowhead.
-fn Bar.is_under(self, spot: Spot) -> Bool {
-  @from - 20.0 < spot.x < @to + 20.0 and @advised.y - 30.0 < spot.y < @advised.y + 20.0
-}
-
-// A place to the right or the left of a ring for its number, or below it if a bar is in the way.
-// It's inside the frame, clear of the bars and the other numbers, and plainly nearer to this ring
-// than to any other.
-fn spot_for_badge(ring: Spot, rings: [Spot], badges: [Spot], bars: [Bar]) -> Spot? {
-  y = ring.y.clamp(F64(top + 13), F64(bottom - 13))
-  var spots: List<Spot> = [Spot { x: ring.x + 22.0, y }, Spot { x: ring.x - 22.0, y }]
-  if spots.any(spot => bars.any(bar => bar.is_under(spot))) and y + 22.0 <= F64(bottom - 13) {
-    x = ring.x.clamp(F64(left + 15), F64(left + frame_width - 15))
-    spots.push(Spot { x, y: ring.y + 22.0 })
-  }
-
-  spots.first_where(spot => {
-    F64(left + 14) < spot.x < F64(left + frame_width - 14)
-      and bars.all(bar => not bar.is_under(spot))
-      and badges.all(other => spot.distance(other) >= 24.0)
-      and rings.count(other => spot.distance(other) < 30.0) == 1
-  })
-}
-
-// Draws the bars, and then rings each reported pixel, and numbers it if there's room.
-fn markers(grid: Grid, crouches: [Crouch], bars: [Bar], theme: Theme) -> List<Html> {
-  rings = crouches.map(crouch => Spot {
-    x: x_at(grid, F64(crouch.column) / F64(grid.width - 1)),
-    y: y_at(grid, F64(crouch.row) / F64(grid.height - 1)),
-  })
-
-  var marks = bars.map(bar => bar.drawing()), badges = List<Spot>()
-  for i, ring in rings {
-    tongue = crouches[i].growth.tongue
-    color = theme.ring else mark_color(tongue)
-    marks.push("""
-      <circle cx="{ring.x.to_fixed(1)}" cy="{ring.y.to_fixed(1)}" r="5" fill="none" stroke="{color}" stroke-width="2"/>
-      """)
-    spot = spot_for_badge(ring, rings, badges, bars) else continue
-    badges.push(spot)
-    place = "{spot.x.to_fixed(1)} {spot.y.to_fixed(1)}"
-    marks.push("<g transform='translate({place})'>{badge(tongue, theme)}</g>\n")
-  }
-
-  marks
-}
 
 fn shape_panel(shape: Shape, theme: Theme) -> Html {
   line = shape.points
@@ -380,7 +187,7 @@ pub fn poster(
   }
 
   beats = advised.map(advice => advice.answers.filter_map(answer => answer.beat)) else []
-  bars = beats.map(beat => bar_of(chart.grid, beat))
+  bars = beats.map(beat => marks.bar_of(chart.grid, beat))
   bar_entry: Html = if bars.is_empty() { "" } else { bar_key() }
   (width, height) = stated_size(page_height, theme)
   page: Html = """
@@ -391,9 +198,9 @@ pub fn poster(
     <rect width="100%" height="100%" fill="{theme.page}"/>
     <text x="{left}" y="50" font-size="30" font-weight="bold" fill="{theme.bold}">When pumping works</text>
     <text x="{left}" y="78" font-size="15">{report.describe(swing)}</text>
-    {pixels(chart, medium)}
-    {axes(chart.grid, theme)}
-    {markers(chart.grid, crouches, bars, theme)}
+    {plot.pixels(chart, medium)}
+    {plot.axes(chart.grid, theme)}
+    {marks.rings_and_bars(chart.grid, crouches, bars, theme)}
     {shape_panel(shape, theme)}
     {key(crouches, medium, theme)}{bar_entry}
     {heading(left, cards_top - 28, summary, theme)}
