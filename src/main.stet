@@ -4,13 +4,14 @@ import system
 import ./advice { Advice, Goal, Seconds }
 import ./band { Slip }
 import ./chart { Chart }
+import ./failure { Failure }
 import ./grid { Depth, Grid, Side, Tempo, meters }
 import ./palette { Medium }
-import ./place
+import ./poster/svg
 import ./ppm
 import ./report
+import ./safety { Source }
 import ./shape { Shape }
-import ./poster/svg
 import ./swing { Friction, Rope, Swing }
 import ./tongues { Crouch }
 
@@ -64,8 +65,6 @@ Riders is FromText {
     if 1 <= ropes.size <= 4 { Riders { ropes } } else { none }
   }
 }
-
-type Failure = bad_input(Text) | write_failed(Text)
 
 // The tempo, to a tenth, at which the swing makes this many passes per crouch.
 fn tempo_for(swing: Swing, passes: F64) -> Tempo {
@@ -123,10 +122,6 @@ fn choose_medium(options: Options) -> Medium {
   :paper
 }
 
-// A named file, or standard input. A stream is a pipe or a terminal, but also a redirected file
-// that's partly read already, or that's open for writing too.
-type Source = named(cli.File) | redirected(io.Stat) | stream
-
 fn read_input(file: cli.FileOrDash) -> (List<u8>, Source) {
   if file.file() is some(named) { return (io.reader(named.path()).read_all(), :named(named)) }
   if io.open_stdin() is some(opened) { return (opened.read_all(), :redirected(opened.stat())) }
@@ -137,40 +132,6 @@ fn read_shape(file: cli.FileOrDash) -> (Shape, Source) {
   (bytes, source) = read_input(file) catch e { fail Failure.bad_input("{e}") }
   parsed = shape.parse(bytes.utf8_lossy()) catch e { fail Failure.bad_input("{file.text()}: {e}") }
   (parsed, source)
-}
-
-// Whether the path leads to the source's file, under any name.
-fn Source.is_at(self, path: Path) -> Bool {
-  match self {
-    :named(file) => place.is_same(path, file.path())
-    :redirected(input) => io.stat(path) is some(stat) and stat.is_same_file(input)
-    :stream =>
-      io.stat(path) is some(stat) and stat.kind is :file and io.is_same_file(path, "/dev/stdin")
-  }
-}
-
-fn refuse_to_overwrite(picture: cli.File?, kept: Source) {
-  file = picture else return
-  is_same = kept.is_at(file.path()) catch e { fail Failure.write_failed("{e}") }
-  if is_same {
-    name = if kept is :named(named) { "{named.text()}" } else { "standard input" }
-    fail Failure.bad_input("saving {file.text()} would overwrite {name}")
-  }
-}
-
-fn refuse_to_spoil_report(picture: cli.File?) {
-  file = picture else return
-  has_report = place.has_report(file.path()) catch e { fail Failure.write_failed("{e}") }
-  if has_report {
-    fail Failure.bad_input("can't save {file.text()}, since the report goes there")
-  }
-}
-
-// Refuses a picture that would replace the shape's file or the other picture.
-fn check_names(options: Options, source: Source) {
-  refuse_to_overwrite(options.svg, source)
-  refuse_to_overwrite(options.ppm, source)
-  if options.svg is some(poster) { refuse_to_overwrite(options.ppm, :named(poster)) }
 }
 
 fn save(file: cli.File, picture: [u8]) {
@@ -230,16 +191,14 @@ fn run(options: Options) {
   claim never uses files except [files.read, io.save]
 
   // A picture is only saved to a name that was found not to lead to the report.
-  claim before io.save(path, _) { place.has_report(path) returned false }
+  claim before io.save(path, _) { safety.has_report(path) returned false }
 
   swing = Swing { rope: options.rope, friction: options.friction }
   grid = choose_grid(options, swing)
   check_goal(options, grid)
   medium = choose_medium(options)
   (shape, source) = read_shape(options.shape)
-  refuse_to_spoil_report(options.svg)
-  refuse_to_spoil_report(options.ppm)
-  check_names(options, source)
+  safety.check_pictures(options.svg, options.ppm, source)
   map = chart.calculate(swing, shape, grid)
   crouches = tongues.gentlest(map)
   advised = advice_for(swing, shape, map, crouches, goal_of(options))
@@ -249,8 +208,9 @@ fn run(options: Options) {
   }
 
   if options.ppm is some(file) {
-    // Two names for a new file only turn out to be one when the poster has made it.
-    check_names(options, source)
+    // Two names for a new file only turn out to be one when the poster has made it. And the
+    // shape's file may have been moved to the PPM's name while the map was calculated.
+    safety.check_ppm(options.svg, options.ppm, source)
     save(file, ppm.encode(map, medium))
   }
 
