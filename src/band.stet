@@ -7,9 +7,8 @@ pub type Slip = Decimal(1) where 0 <= it <= 25, "has to be from 0 to 25 percent"
 // The columns from `first` to `last`, inclusive.
 pub data Band { first: Size, last: Size }
 
-// This goes by the tempos, since in a narrow range several columns share the one at the side.
 pub fn Band.is_at_side(self, grid: Grid) -> Bool {
-  grid.tempo(@first) <= grid.slowest or grid.tempo(@last) >= grid.fastest
+  grid.reaches_side(grid.tempo(@first), grid.tempo(@last))
 }
 
 spec fn is_slow_enough(tempo: Tempo, own: Tempo, slip: Slip) -> Bool {

@@ -25,6 +25,13 @@ pub fn Grid.tempo(self, column: Int) -> Tempo {
   Tempo.units(units)
 }
 
+// Whether the tempos from `low` to `high` reach a side of the map, past which a tongue may go on
+// and be shallower. This goes by tempos and not columns, since in a narrow range several columns
+// share the tempo at the side.
+pub fn Grid.reaches_side(self, low: Tempo, high: Tempo) -> Bool {
+  low <= @slowest or high >= @fastest
+}
+
 pub fn Grid.depth(self, row: Int) -> Depth {
   require 0 <= row < @height
   claim if row == 0 { result == 0 }

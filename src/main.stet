@@ -170,7 +170,7 @@ fn run(options: Options) {
       medium = if options.paper { Medium.paper } else { Medium.screen }
       identical(swing, Swing { rope: options.rope, friction: options.friction })
         and io.printed()
-          == report.text(swing, grid, crouches).bytes
+          == report.gentlest_text(swing, grid, crouches).bytes
             + report.advice_text(swing, grid, advised).bytes
         and (if options.ppm is some(file) {
           any io.save(path, picture) returned _ {
@@ -214,7 +214,7 @@ fn run(options: Options) {
     save(file, ppm.encode(map, medium))
   }
 
-  text = report.text(swing, grid, crouches) + report.advice_text(swing, grid, advised)
+  text = report.gentlest_text(swing, grid, crouches) + report.advice_text(swing, grid, advised)
   io.with_stdout(add => add(text)) catch e { fail Failure.write_failed("{e}") }
 }
 

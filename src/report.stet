@@ -6,7 +6,7 @@ import ./swing { Swing }
 import ./tongues { Crouch }
 
 pub const no_growth_message = "No pixel of this map clearly grows."
-pub const table_title = "The gentlest successful crouch in each tongue:"
+pub const gentlest_title = "The gentlest successful crouch in each tongue:"
 pub const no_advice_message = "none on this map"
 pub const side_mark = "(at the side of the map)"
 
@@ -28,19 +28,14 @@ fn percent(gain: F64) -> Text {
   if extra < 0.001 { "<0.001%" } else { "{extra.to_fixed(3)}%" }
 }
 
-fn table_line(tongue: Str, tempo: Str, depth: Str, gain: Str, pixel: Str) -> Text {
+// A line of either table. The effect is a gentlest crouch's gain, or an advised one's time.
+fn table_line(tongue: Str, tempo: Str, depth: Str, effect: Str, pixel: Str) -> Text {
   tongue.pad_start(6)
     + tempo.pad_start(14)
     + depth.pad_start(11)
-    + " "  // Only the gain can outgrow its column.
-    + gain.pad_start(16)
+    + " "  // Only a gain can outgrow its column.
+    + effect.pad_start(16)
     + pixel.pad_start(13)
-}
-
-// The tongue may go on past the side of the map, and be shallower there. This goes by the tempo,
-// since in a narrow range several columns share the one at the side.
-pub fn is_at_side(grid: Grid, crouch: Crouch) -> Bool {
-  crouch.tempo <= grid.slowest or crouch.tempo >= grid.fastest
 }
 
 // The line gives the crouch's own numbers, and says that it's the pixel (x,y). It's marked just
@@ -69,27 +64,28 @@ pub fn crouch_line(grid: Grid, crouch: Crouch) -> Text {
     percent(crouch.growth.gain),
     "{crouch.column},{grid.from_top(crouch.row)}",
   )
-  line + if is_at_side(grid, crouch) { "  {side_mark}\n" } else { "\n" }
+  line + if crouch.is_at_side(grid) { "  {side_mark}\n" } else { "\n" }
 }
 
 // All that comes before the crouches.
-pub fn opening(swing: Swing, grid: Grid, has_crouches: Bool) -> Text {
+pub fn gentlest_opening(swing: Swing, grid: Grid, has_crouches: Bool) -> Text {
   var out = "{describe(swing)}\n"
   out.add("Mapped {brief(grid.slowest)} to {brief(grid.fastest)} crouches a minute, ")
   out.add("up to {brief(grid.deepest)} m deep, in {grid.width} by {grid.height} pixels.\n\n")
   if not has_crouches { return "{out}{no_growth_message}\n" }
 
   titles = table_line("Tongue", "Crouches/min", "Depth (m)", "Gain per crouch", "Pixel (x,y)")
-  "{out}{table_title}\n{titles}\n"
+  "{out}{gentlest_title}\n{titles}\n"
 }
 
-pub fn text(swing: Swing, grid: Grid, crouches: [Crouch]) -> Text {
+// The report as far as the end of its first table. Any advice follows it.
+pub fn gentlest_text(swing: Swing, grid: Grid, crouches: [Crouch]) -> Text {
   // Each crouch has one line, in order, and nothing else follows the opening.
   claim result.bytes
-    == opening(swing, grid, crouches.size > 0).bytes
+    == gentlest_opening(swing, grid, crouches.size > 0).bytes
       + crouches.flat_map(crouch => crouch_line(grid, crouch).bytes)
 
-  var out = opening(swing, grid, not crouches.is_empty())
+  var out = gentlest_opening(swing, grid, not crouches.is_empty())
   for crouch in crouches { out.add(crouch_line(grid, crouch)) }
   out
 }

@@ -35,7 +35,7 @@ test "a map that ends short of a tongue's tip says so, however narrow it is" (
   map = chart.calculate(sample_swing, crouch_shape, grid)
   crouches = tongues.gentlest(map)
   expect crouches.size == 1
-  expect text(sample_swing, grid, crouches).ends_with("(at the side of the map)\n")
+  expect gentlest_text(sample_swing, grid, crouches).ends_with("(at the side of the map)\n")
   poster = svg.poster(sample_swing, crouch_shape, map, crouches, advised: none, medium: :screen)
   expect poster.contains(" side</text>")
 }

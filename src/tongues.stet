@@ -1,9 +1,11 @@
 // The gentlest successful crouch in each tongue of a chart.
 import ./chart { Chart }
-import ./grid { Depth, Tempo }
+import ./grid { Depth, Grid, Tempo }
 import ./swing { Growth }
 
 pub data Crouch { row: Size, column: Size, tempo: Tempo, depth: Depth, growth: Growth }
+
+pub fn Crouch.is_at_side(self, grid: Grid) -> Bool { grid.reaches_side(@tempo, @tempo) }
 
 // The crouch is a growing pixel of the chart, with that pixel's own numbers.
 pub spec fn is_pixel_of(chart: Chart, crouch: Crouch) -> Bool {
@@ -66,7 +68,7 @@ fn gentlest_by_tongue(chart: Chart) -> Map<Int, Crouch> {
   found
 }
 
-// Between equally shallow crouches, the one that gains more is the better advice.
+// Between equally shallow crouches, the one that gains more is reported.
 fn is_gentler(a: Crouch, b: Crouch) -> Bool {
   a.depth < b.depth or (a.depth == b.depth and a.growth.gain > b.growth.gain)
 }

@@ -22,7 +22,7 @@ fn card(grid: Grid, crouch: Crouch, index: Int, theme: Theme) -> Html {
   x = left + 11 + card_width * (index % cards_per_line)
   y = cards_top + card_height * (index / cards_per_line)
   passes = crouch.growth.tongue.with_noun("pass", "passes")
-  note = if report.is_at_side(grid, crouch) { ", at the map's side" } else { "" }
+  note = if crouch.is_at_side(grid) { ", at the map's side" } else { "" }
   """
     <g transform="translate({x} {y})">{badge(crouch.growth.tongue, theme)}
       <text x="20" y="5" font-size="16" fill="{theme.bold}">{report.brief(crouch.depth)} m deep</text>
@@ -35,7 +35,7 @@ fn card(grid: Grid, crouch: Crouch, index: Int, theme: Theme) -> Html {
 
 // A heading, and a card for each crouch. Returns the y below them too.
 internal fn cards(grid: Grid, crouches: [Crouch], theme: Theme) -> (Html, Int) {
-  title = if crouches.is_empty() { report.no_growth_message } else { report.table_title }
+  title = if crouches.is_empty() { report.no_growth_message } else { report.gentlest_title }
   drawn = List.filled_by(crouches.size, index => card(grid, crouches[index], index, theme))
   part: Html = "{heading(left, cards_top - 28, title, theme)}\n{drawn}"
   (part, cards_top + card_height * crouches.size.ceil_div(cards_per_line))
