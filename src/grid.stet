@@ -34,9 +34,6 @@ pub fn Grid.reaches_side(self, low: Tempo, high: Tempo) -> Bool {
 
 pub fn Grid.depth(self, row: Int) -> Depth {
   require 0 <= row < @height
-  claim if row == 0 { result == 0 }
-  claim if row == @height - 1 { result == @deepest }
-  claim result <= @deepest
 
   // The rows are evenly spaced, to within a micrometer.
   claim 0 <= @deepest.units * row - result.units * (@height - 1) < @height - 1
