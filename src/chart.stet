@@ -75,6 +75,10 @@ fn pixel_row(
   corners: [List<Verdict>],
 ) -> List<Verdict> {
   require 0 <= row < grid.height and corners.size == grid.height + 1
+
+  // This is a condition of the last claim, and not a `proved require`, because the prover checks
+  // the parallel closure that calls this without knowing its corners. `calculate`'s own claims have
+  // no such condition, so they still show that it's met.
   spec has_true_corners = every edge in 0..=grid.height {
     corners[edge].size == grid.width + 1 and every at in 0..=grid.width {
       identical(corners[edge][at], corner_verdict(swing, shape, grid, edge, at))
