@@ -152,33 +152,29 @@ test "a rider who never crouches gets a blank PPM, even with no friction" with s
   })
 }
 
-test "a picture never replaces the shape or the other picture, and a failed save is reported"
-    with scenarios {
+test "a picture never replaces the shape or the other picture" with scenarios {
   with_tool(() => {
-    for name in ["map", "./map"] {
-      expect run_command("square {small} --svg map --ppm {name}")
-        == refusal("saving {name} would overwrite map")
+    write_file("old", "an earlier map")
+    for (svg, ppm) in [("new", "new"), ("newer", "./newer"), ("old", "old"), ("old", "./old")] {
+      expect run_command("square {small} --svg {svg} --ppm {ppm}")
+        == refusal("saving {ppm} would overwrite {svg}")
     }
 
+    expect read_file("old") == "an earlier map"
     expect run_command("square {small} --svg square")
       == refusal("saving square would overwrite square")
     expect run_command("square {small} --ppm ./square")
       == refusal("saving ./square would overwrite square")
     expect read_file("square") == square
+  })
+}
+
+test "a failed save is reported" with scenarios {
+  with_tool(() => {
     expect run_command("square {small} --ppm nowhere/map") == CommandResult {
       exit_code: 1,
       stderr: "pumping: \"nowhere/map\": no such file or folder\n",
     }
-  })
-}
-
-test "a run that's refused for giving both pictures one name leaves that file alone"
-    with scenarios {
-  with_tool(() => {
-    write_file("map.ppm", "an earlier map")
-    expect run_command("square {small} --svg map.ppm --ppm map.ppm")
-      == refusal("saving map.ppm would overwrite map.ppm")
-    expect read_file("map.ppm") == "an earlier map"
   })
 }
 
@@ -187,7 +183,13 @@ test "the saved poster shows the pixels of the saved PPM, and the crouches of th
   with_tool(() => {
     pictures = "--svg map.svg --ppm map.ppm{each("", " --paper")}"
     result = run_command("square {small} --slowest 10 --fastest 40 {pictures}")
-    seen = viewer.view(read_file("map.svg") else panic("nothing was saved"))
+    expect result.exit_code == 0
+    expect read_file("map.svg") is some(file)
+      and file.starts_with("<svg ")
+      and file.ends_with("</svg>\n")
+    seen = saved_poster("map.svg")
+    expect result.stdout.starts_with("Rope 2.5 m, friction 0.05 per second.")
+    expect seen.all("text").any(text => text.words == result.stdout.lines()[0])
     for y, row in saved_pixels("map.ppm") {
       for x, color in row {
         across = seen.frame.left + seen.frame.width * (F64(x) + 0.5) / 61.0
@@ -198,16 +200,6 @@ test "the saved poster shows the pixels of the saved PPM, and the crouches of th
 
     expect result.stdout.contains("37.321") and result.stdout.contains("12.030")
     expect seen.text("37.321 crouches a minute").x() < seen.text("12.03 crouches a minute").x()
-  })
-}
-
-test "the SVG is saved beside the PPM" with scenarios {
-  with_tool(() => {
-    expect run_command("square {small} --svg map.svg --ppm map.ppm").exit_code == 0
-    expect saved_pixels("map.ppm").size == 21
-    poster = read_file("map.svg") else panic("nothing was saved")
-    expect poster.starts_with("<svg ") and poster.ends_with("</svg>\n")
-    expect poster.contains("Rope 2.5 m, friction 0.05 per second.")
   })
 }
 
@@ -426,7 +418,7 @@ test "below its cards, the poster repeats the report's advice, and only adds whe
       slowest = if options.contains("--slowest") { "" } else { "--slowest 10" }
       stdout = run_command("square {small} {slowest} {options} --svg map.svg").stdout
       printed = stdout.split_text("\n\n").get(2) else ""
-      seen = advice_on_poster(viewer.view(read_file("map.svg") else panic("nothing was saved")))
+      seen = advice_on_poster(saved_poster("map.svg"))
       has_time = printed.lines()
         .any(line => line.words().first()?.to_int() is not none and not line.contains("none"))
       expect seen.join(" ")
@@ -590,17 +582,6 @@ test "a shape needn't start by standing" with scenarios {
   })
 }
 
-test "a second --riders or --rope is refused, and doesn't drop the first" with scenarios {
-  with_tool(() => {
-    map = "- --rope 2.5 --friction 0.02 --width 41 --height 11"
-    riders = "--double-in 20 --slip 2 --riders 2.4 --riders 2.6"
-    expect run_command("{map} {riders}", input: rise_quickly)
-      == refusal("--riders was given twice (see --help)")
-    expect run_command("{map} --rope 2.5", input: rise_quickly)
-      == refusal("--rope was given twice (see --help)")
-  })
-}
-
 test "each option that the help gives a value can be given once, and not twice" with scenarios {
   with_tool(() => {
     values = Map.of_pairs([
@@ -630,6 +611,7 @@ test "each option that the help gives a value can be given once, and not twice" 
       (same, other) = values.get(option) else panic("{option} needs values to try")
       for arguments in [
         "square {once} {option} {same}",
+        "square {once} {option} {other}",
         "square {once} {option}={other}",
         "{option} {other} square {once}",
       ] {
