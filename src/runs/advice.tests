@@ -95,6 +95,36 @@ test "a slip and a rider call for a deeper crouch" with scenarios {
   })
 }
 
+test "five tongues can each get advice that suits four riders" with scenarios {
+  with_tool(() => {
+    ranges = "--slowest 6 --fastest 40 --deepest 1.5 --width 181 --height 16"
+    goal = "--double-in 45 --slip 0.50 --riders 2.98,3.02,2.990,3.01"
+    arguments = "- --rope 3 --friction 0.01 {ranges} {goal} --paper --svg map.svg --paper"
+    stdout = """
+      Rope 3 m, friction 0.01 per second. Left alone, it swings there and back 17.3 times a minute.
+      Mapped 6 to 40 crouches a minute, up to 1.5 m deep, in 181 by 16 pixels.
+
+      The gentlest successful crouch in each tongue:
+      Tongue  Crouches/min  Depth (m)  Gain per crouch  Pixel (x,y)
+           1        34.151   0.200000           9.061%       165,13
+           2        16.330   0.800000           4.746%         95,7
+           3        11.292   0.300000          11.549%        60,12
+           4         8.060   1.000000          16.387%         28,5
+           5         6.667   0.500000          18.779%        10,10
+
+      To double the swing within 45 s, up to 0.5% off tempo (rope 3, 2.98, 3.02, 2.99, 3.01 m):
+      Tongue  Crouches/min  Depth (m)   Doubles in (s)  Pixel (x,y)
+           1        34.151   0.200000             17.8       165,13
+           2        15.822   1.400000             24.7         92,1
+           3        11.057   0.600000             20.8         58,9
+           4         7.892   1.400000             23.8         26,1
+           5         6.392   1.200000             24.9          6,3
+
+      """
+    expect run_command(arguments, input: square) == CommandResult { stdout }
+  })
+}
+
 test "advice is marked when its band reaches the side of the map" with scenarios {
   with_tool(() => {
     map = "- --rope 2.5 --friction 0.02 --slowest 34 --fastest 37.5 --width 36 --height 51"

@@ -3,6 +3,8 @@ import server/scenarios { CommandResult, read_file, read_file_bytes, run_command
 import ../main { small, with_tool }
 import ../samples { rise_quickly, square }
 
+const tiny = "--rope 2.5 --friction 0.02 --width 41 --height 11"
+
 fn refusal(message: Str) -> CommandResult {
   CommandResult { exit_code: 2, stderr: "pumping: {message}\n" }
 }
@@ -14,9 +16,10 @@ test "bad input is refused, with its reason" with scenarios {
       == refusal("bad: line 2: expected a time and a level, such as 0.5 1")
     expect run_command("square {small} --slowest 42")
       == refusal("--slowest (42.000) has to be less than --fastest (42.000)")
+    too_deep = refusal("--deepest has to be above 0, and no more than the rope's length")
     for depth in ["0", "2.500001"] {
-      expect run_command("square {small} --deepest {depth}")
-        == refusal("--deepest has to be above 0, and no more than the rope's length")
+      expect run_command("square {small} --deepest {depth}") == too_deep
+      expect run_command("- {tiny} --deepest {depth}", input: rise_quickly) == too_deep
     }
 
     expect run_command("square --rope 0 --friction 0")
@@ -117,17 +120,25 @@ test "--paper needs a picture, takes no value, and excuses no other mistake" wit
   })
 }
 
+test "a shape from standard input is refused with its mistake, and any line number" with scenarios {
+  with_tool(() => {
+    expect run_command("- {tiny}", input: "# time level\n0 0\n\n2 1\n1 0\n")
+      == refusal("-: line 5: the time is earlier than the one before it")
+    expect run_command("- {tiny}", input: "0 1\n1 2\n")
+      == refusal("-: the last level has to equal the first, so that the crouch can repeat")
+  })
+}
+
 test "a shape that never stands is refused, and nothing is saved" with scenarios {
   with_tool(() => {
-    map = "--rope 2.5 --friction 0.02 --width 41 --height 11"
     reason = "a crouch needs a point at level 0, "
       + "since level 0 is standing, and a greater level is a deeper crouch"
     from_pivot = "0 2.5\n0.7 2.8\n1 2.8\n1.25 2.5\n1.6 2.5\n"
-    expect run_command("- {map}", input: from_pivot) == refusal("-: {reason}")
-    expect run_command("- {map}", input: "0 1\n1 1\n") == refusal("-: {reason}")
+    expect run_command("- {tiny}", input: from_pivot) == refusal("-: {reason}")
+    expect run_command("- {tiny}", input: "0 1\n1 1\n") == refusal("-: {reason}")
 
     write_file("seat.txt", "0 1\n0.7 0.7\n1 0.7\n1.25 1\n1.6 1\n")
-    expect run_command("seat.txt {map} --svg map.svg") == refusal("seat.txt: {reason}")
+    expect run_command("seat.txt {tiny} --svg map.svg") == refusal("seat.txt: {reason}")
     expect read_file("map.svg") is none
   })
 }
@@ -140,6 +151,8 @@ test "a picture never replaces the shape or the other picture" with scenarios {
         == refusal("saving {ppm} would overwrite {svg}")
     }
 
+    expect run_command("- {tiny} --svg old --ppm ./old", input: rise_quickly)
+      == refusal("saving ./old would overwrite old")
     expect read_file("old") == "an earlier map"
     expect run_command("square {small} --svg square")
       == refusal("saving square would overwrite square")
@@ -151,9 +164,10 @@ test "a picture never replaces the shape or the other picture" with scenarios {
 
 test "a failed save is reported" with scenarios {
   with_tool(() => {
-    expect run_command("square {small} --ppm nowhere/map") == CommandResult {
-      exit_code: 1,
-      stderr: "pumping: \"nowhere/map\": no such file or folder\n",
+    stderr = "pumping: \"nowhere/map.ppm\": no such file or folder\n"
+    for map in ["square {small}", "- {tiny}"] {
+      expect run_command("{map} --ppm nowhere/map.ppm", input: rise_quickly)
+        == CommandResult { exit_code: 1, stderr }
     }
   })
 }

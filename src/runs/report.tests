@@ -1,5 +1,5 @@
 // What a run prints about the map and its gentlest crouches.
-import server/scenarios { CommandResult, run_command }
+import server/scenarios { CommandResult, run_command, write_file }
 import ../main { small, with_tool }
 import ../samples { square }
 
@@ -18,6 +18,25 @@ test "the report gives a crouch for each tongue, from a file or from standard in
       """
     expect run_command("square {small} --slowest 10 --fastest 40") == CommandResult { stdout }
     expect run_command("- {small} --slowest 10 --fastest 40", input: square).stdout == stdout
+  })
+}
+
+test "a shape can be a spreadsheet's file, in its own units" with scenarios {
+  with_tool(() => {
+    points = "1000,0\r\n1700,30\r\n\r\n2000,30 # hold\r\n2250,0\r\n2600,0\r\n"
+    write_file("sheets/crouch.csv", "\u{feff}# milliseconds,centimeters\r\n{points}")
+    ranges = "--slowest 38 --fastest 40 --deepest 0.5 --width 41 --height 26"
+    stdout = """
+      Rope 2.5 m, friction 0.02 per second. Left alone, it swings there and back 18.9 times a minute.
+      Mapped 38 to 40 crouches a minute, up to 0.5 m deep, in 41 by 26 pixels.
+
+      The gentlest successful crouch in each tongue:
+      Tongue  Crouches/min  Depth (m)  Gain per crouch  Pixel (x,y)
+           1        38.000   0.120000           1.533%         0,19  (at the side of the map)
+
+      """
+    expect run_command("sheets/crouch.csv --rope 2.5 --friction 0.02 {ranges}")
+      == CommandResult { stdout }
   })
 }
 
@@ -60,6 +79,21 @@ test "friction slows a swing that's left alone, and enough of it stops the swing
     expect run_command("square --friction 10 {rest}").stdout
       .lines()[0]
       .ends_with("Left alone, it comes to rest without swinging.")
+  })
+}
+
+test "a swing that comes to rest without swinging has no tongue" with scenarios {
+  with_tool(() => {
+    ranges = "--slowest 10 --fastest 42 --deepest 0.5 --width 17 --height 6"
+    stdout = """
+      Rope 2.5 m, friction 4 per second. Left alone, it comes to rest without swinging.
+      Mapped 10 to 42 crouches a minute, up to 0.5 m deep, in 17 by 6 pixels.
+
+      No pixel of this map clearly grows.
+
+      """
+    expect run_command("- --rope 2.5 --friction 4 {ranges}", input: square)
+      == CommandResult { stdout }
   })
 }
 
